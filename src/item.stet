@@ -1,0 +1,94 @@
+// The things on the cot, and how one of them slides.
+import ./cot { percent, ticks_per_second }
+import ./vector { Vector, cm, zero }
+
+// `grip` is the steepest slope on which the item stays at rest.
+pub table Kind | grams: Size | grip: Size   | radius: Size {
+  orange       | 250         | 2 * percent  | 6 * cm
+  egg          | 60          | 5 * percent  | 5 * cm
+  mug          | 400         | 8 * percent  | 7 * cm
+  jam          | 600         | 11 * percent | 7 * cm
+  water        | 8000        | 14 * percent | 9 * cm
+  bread        | 500         | 16 * percent | 9 * cm
+  pan          | 2500        | 20 * percent | 11 * cm
+}
+
+// Velocities are in micrometers a tick.
+pub data Motion { position: Vector, velocity: Vector = zero }
+
+pub type State = aboard(Motion) | eaten | lost
+
+pub type Item { pub readonly kind: Kind, pub readonly state: State }
+  // Whatever is aboard is on the cot.
+  claim if @state is :aboard(motion) { cot.contains(motion.position) }
+
+// The hem around the three open sides stops whatever hits it no faster than this.
+pub const hem_speed = 25 * cm / ticks_per_second
+
+// Gravity is slowed down, and the fabric drags, to give the player time to react. These make an
+// item's top speed about 2.4 cm a second for each percent of slope beyond its friction.
+const slope_per_acceleration = 60
+const drag_parts = 8
+
+pub fn Item.new(kind: Kind, position: Vector) -> Item {
+  require cot.contains(position)
+
+  Item { kind, state: :aboard(Motion { position }) }
+}
+
+// Returns none unless the item is aboard.
+pub fn Item.position(self) -> Vector? {
+  if @state is :aboard(motion) { motion.position } else { none }
+}
+
+pub fn Item.is_at_rest(self) -> Bool { @state is :aboard(motion) and motion.velocity == zero }
+
+pub fn Item.eat(edit self) {
+  require @state is :aboard(_)
+
+  @state = :eaten
+}
+
+pub spec fn overcomes(slope: Vector, grip: Int) -> Bool {
+  slope.x * slope.x + slope.y * slope.y > grip * grip
+}
+
+pub fn Kind.slips_on(self, slope: Vector) -> Bool {
+  claim result == overcomes(slope, @grip)
+
+  slope.dot(slope) > @grip * @grip
+}
+
+// Moves the item for one tick.
+pub fn Item.slide(edit self, slope: Vector) {
+  claim @kind == old @kind
+  claim (@state is :eaten) == (old @state is :eaten)
+  claim if old @state is not :aboard(_) { self == old self }
+  claim if (old self).is_at_rest() and not overcomes(slope, @kind.grip) { self == old self }
+
+  :aboard(motion) = @state else return
+  if @is_at_rest() and not @kind.slips_on(slope) { return }
+
+  velocity = accelerate(@kind, motion.velocity, slope)
+  @state = travel(motion.position, velocity, @kind.radius)
+}
+
+fn accelerate(kind: Kind, velocity: Vector, slope: Vector) -> Vector {
+  // It takes less slope to keep an item sliding than to start it.
+  friction = kind.grip * 4 / 5
+  pulled = velocity.plus(slope.scaled(1, slope_per_acceleration))
+  pulled.shortened(friction / slope_per_acceleration).scaled(drag_parts - 1, drag_parts)
+}
+
+// Returns where a tick at this velocity leaves an item, given the cliff and the hem.
+fn travel(start: Vector, velocity: Vector, radius: Size) -> State {
+  claim result is :lost or (result is :aboard(motion) and cot.contains(motion.position))
+
+  wanted = start.plus(velocity)
+  position = cot.confine(wanted, radius)
+  jumps_end = wanted.x != position.x and velocity.x.abs() > hem_speed
+  jumps_front = wanted.y > position.y and velocity.y > hem_speed
+  if jumps_end or jumps_front { return :lost }
+
+  :aboard(Motion { position, velocity: position.minus(start) })
+}

@@ -1,0 +1,56 @@
+import ./vector { from_cm }
+
+fn slope_of(x: Int, y: Int) -> Vector { Vector { x: x * percent, y: y * percent } }
+
+fn after_sliding(take item: Item, slope: Vector, seconds: Int) -> Item {
+  for _ in 0..seconds * ticks_per_second { item.slide(slope) }
+  item
+}
+
+test "each item holds at exactly its grip, and starts downhill just beyond it" {
+  kind = each(Kind.all)
+  (x, y) = each((1, 0), (-1, 0), (0, 1), (0, -1))
+  downhill = Vector { x, y }
+  var item = Item.new(kind, zero)
+  item.slide(downhill.scaled(kind.grip, 1))
+  expect item == Item.new(kind, zero)
+
+  item.slide(downhill.scaled(kind.grip + 1, 1))
+  expect item.position() is some(position) and position.dot(downhill) > 0
+}
+
+test "a free item starts just when the whole slope beats its grip" (kind: Kind, x: i8, y: i8) {
+  slope = Vector { x: Int(x) * 2000, y: Int(y) * 2000 }
+  var item = Item.new(kind, zero)
+  item.slide(slope)
+  expect (item.position() != zero) == (F64(slope.x).hypot(F64(slope.y)) > F64(kind.grip))
+}
+
+test "an orange rolls at the slightest slope, and the pan needs a steep one" {
+  expect Kind.all.filter(kind => kind.slips_on(slope_of(3, 0))) == [Kind.orange]
+  expect Kind.all.filter(kind => not kind.slips_on(slope_of(19, 0))) == [Kind.pan]
+}
+
+test "a sliding item keeps going on a slope that wouldn't start it, and stops on the level" {
+  started = after_sliding(Item.new(:mug, zero), slope_of(10, 0), 1)
+  expect not after_sliding(started, slope_of(7, 0), 3).is_at_rest()
+  expect after_sliding(started, zero, 1).is_at_rest()
+}
+
+test "the hem stops a slow orange, and a fast one jumps it" {
+  (x, y) = each((1, 0), (-1, 0), (0, 1))
+  orange = Item.new(:orange, zero)
+  expect after_sliding(orange, slope_of(8 * x, 8 * y), 20).position() == from_cm(114 * x, 64 * y)
+  expect after_sliding(orange, slope_of(16 * x, 16 * y), 20).state is :lost
+}
+
+test "an item that rests against the hem is safe on a steep slope" {
+  parked = Item.new(:egg, from_cm(115, 0))
+  expect after_sliding(parked, slope_of(60, 0), 5) == parked
+}
+
+test "the cliff stops everything" {
+  kind = each(Kind.all)
+  stopped = after_sliding(Item.new(kind, zero), slope_of(0, -60), 5)
+  expect stopped.position() == Vector { x: 0, y: kind.radius - 70 * cm }
+}
