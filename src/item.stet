@@ -1,5 +1,6 @@
 // The things on the cot, and how one of them slides.
 import ./cot { percent, ticks_per_second }
+import ./shape { Shape }
 import ./vector { Vector, cm, zero }
 
 // `grip` is the steepest slope on which the item stays at rest.
@@ -41,6 +42,8 @@ pub fn Item.position(self) -> Vector? {
   if @state is :aboard(motion) { motion.position } else { none }
 }
 
+pub fn Item.shape(self) -> Shape? { Shape { center: try @position(), radius: @kind.radius } }
+
 pub fn Item.is_at_rest(self) -> Bool { @state is :aboard(motion) and motion.velocity == zero }
 
 pub fn Item.eat(edit self) {
@@ -59,8 +62,9 @@ pub fn Kind.slips_on(self, slope: Vector) -> Bool {
   slope.dot(slope) > @grip * @grip
 }
 
-// Moves the item for one tick.
-pub fn Item.slide(edit self, slope: Vector) {
+// Moves the item for one tick. It glances off the first obstacle in its way, and stops if that
+// doesn't get it clear.
+pub fn Item.slide(edit self, slope: Vector, obstacles: [Shape]) {
   claim @kind == old @kind
   claim (@state is :eaten) == (old @state is :eaten)
   claim if old @state is not :aboard(_) { self == old self }
@@ -70,7 +74,19 @@ pub fn Item.slide(edit self, slope: Vector) {
   if @is_at_rest() and not @kind.slips_on(slope) { return }
 
   velocity = accelerate(@kind, motion.velocity, slope)
-  @state = travel(motion.position, velocity, @kind.radius)
+  (start, radius) = (motion.position, @kind.radius)
+  var next = travel(start, velocity, radius)
+  if first_in_way(obstacles, start, next, radius) is some(obstacle) {
+    next = travel(start, obstacle.deflect(start, velocity), radius)
+  }
+
+  is_wedged = first_in_way(obstacles, start, next, radius) is not none
+  @state = if is_wedged { :aboard(Motion { position: start }) } else { next }
+}
+
+fn first_in_way(obstacles: [Shape], start: Vector, next: State, radius: Size) -> Shape? {
+  :aboard(motion) = next else return none
+  obstacles.first_where(obstacle => obstacle.blocks(start, motion.position, radius))
 }
 
 fn accelerate(kind: Kind, velocity: Vector, slope: Vector) -> Vector {

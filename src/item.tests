@@ -2,8 +2,8 @@ import ./vector { from_cm }
 
 fn slope_of(x: Int, y: Int) -> Vector { Vector { x: x * percent, y: y * percent } }
 
-fn after_sliding(take item: Item, slope: Vector, seconds: Int) -> Item {
-  for _ in 0..seconds * ticks_per_second { item.slide(slope) }
+fn after_sliding(take item: Item, slope: Vector, seconds: Int, obstacles: [Shape] = []) -> Item {
+  for _ in 0..seconds * ticks_per_second { item.slide(slope, obstacles) }
   item
 }
 
@@ -12,17 +12,17 @@ test "each item holds at exactly its grip, and starts downhill just beyond it" {
   (x, y) = each((1, 0), (-1, 0), (0, 1), (0, -1))
   downhill = Vector { x, y }
   var item = Item.new(kind, zero)
-  item.slide(downhill.scaled(kind.grip, 1))
+  item.slide(downhill.scaled(kind.grip, 1), [])
   expect item == Item.new(kind, zero)
 
-  item.slide(downhill.scaled(kind.grip + 1, 1))
+  item.slide(downhill.scaled(kind.grip + 1, 1), [])
   expect item.position() is some(position) and position.dot(downhill) > 0
 }
 
 test "a free item starts just when the whole slope beats its grip" (kind: Kind, x: i8, y: i8) {
   slope = Vector { x: Int(x) * 2000, y: Int(y) * 2000 }
   var item = Item.new(kind, zero)
-  item.slide(slope)
+  item.slide(slope, [])
   expect (item.position() != zero) == (F64(slope.x).hypot(F64(slope.y)) > F64(kind.grip))
 }
 
@@ -53,4 +53,28 @@ test "the cliff stops everything" {
   kind = each(Kind.all)
   stopped = after_sliding(Item.new(kind, zero), slope_of(0, -60), 5)
   expect stopped.position() == Vector { x: 0, y: kind.radius - 70 * cm }
+}
+
+fn post(x: Int, y: Int) -> Shape { Shape { center: from_cm(x, y), radius: 10 * cm } }
+
+test "an item rolls around something that it hits off center" {
+  rolled = after_sliding(Item.new(:orange, zero), slope_of(8, 0), 8, [post(30, 5)])
+  expect rolled.position() is some(position) and position.x > 50 * cm and position.y <= -11 * cm
+}
+
+test "an item can't squeeze between two obstacles" {
+  wedged =
+    after_sliding(Item.new(:orange, zero), slope_of(40, 0), 30, [post(50, 13), post(50, -14)])
+  expect wedged.position() is some(position) and position.x < 45 * cm
+}
+
+test "an item can't squeeze between an obstacle and the cliff" {
+  orange = Item.new(:orange, from_cm(0, -64))
+  wedged = after_sliding(orange, slope_of(40, 0), 30, [post(50, -52)])
+  expect wedged.position() is some(position) and position.x < 45 * cm
+}
+
+test "an item rolls out from under an obstacle" {
+  freed = after_sliding(Item.new(:orange, zero), slope_of(8, 0), 4, [post(0, 0)])
+  expect freed.position() is some(position) and position.x > 30 * cm
 }
