@@ -1,0 +1,90 @@
+// Sam, the other climber, who dozes, rolls over and sits up without a thought for the tilt.
+import random
+import ./cot { Load, ticks_per_second }
+import ./shape { Shape }
+import ./vector { Vector, cm, from_cm }
+
+pub const grams = 55_000
+pub const radius = 16 * cm
+
+// Sam lies along the cot, with feet to the left. Sitting up moves Sam's weight toward the feet.
+const lying_x = -42 * cm
+const sitting_x = -68 * cm
+
+// Rolling keeps Sam's middle between these, which leaves room for the player to counter it.
+const back_limit = -25 * cm
+const front_limit = 40 * cm
+
+const speed = 20 * cm / ticks_per_second
+pub const warning_ticks = 2 * ticks_per_second
+const first_rest_ticks = 8 * ticks_per_second
+
+pub type Move = roll_in | roll_out | sit_up | lie_down
+
+pub data Plan { move: Move, destination: Vector }
+
+pub type Activity = resting(ticks_left: Size) | stirring(Plan, ticks_left: Size) | moving(Plan)
+
+pub type Partner {
+  pub readonly position: Vector,  // the center of mass
+  pub readonly activity: Activity,
+  rng: random.Rng,
+}
+
+pub fn Partner.new(take rng: random.Rng) -> Partner {
+  Partner { position: Vector { x: lying_x, y: 0 }, activity: :resting(first_rest_ticks), rng }
+}
+
+pub fn Partner.is_sitting(self) -> Bool { @position.x == sitting_x }
+
+pub fn Partner.load(self) -> Load { Load { grams, position: @position } }
+
+// The feet stay where they are, so the body shortens to a circle as Sam sits up.
+pub fn Partner.shape(self) -> Shape {
+  Shape { center: @position, radius, half_length: @position.x - sitting_x }
+}
+
+pub fn Partner.head(self) -> Shape {
+  Shape { center: Vector { x: @position.x + @shape().half_length, y: @position.y }, radius }
+}
+
+// Returns the move that Sam is making, or is about to make.
+pub fn Partner.plan(self) -> Plan? {
+  match @activity {
+    :resting(_) => none
+    :stirring(plan, _) | :moving(plan) => plan
+  }
+}
+
+pub fn Partner.tick(edit self) {
+  match @activity {
+    :resting(left) if left > 1 => @activity = :resting(left - 1)
+    :resting(_) => @activity = :stirring(@choose_plan(), warning_ticks)
+    :stirring(plan, left) if left > 1 => @activity = :stirring(plan, left - 1)
+    :stirring(plan, _) => @activity = :moving(plan)
+    :moving(plan) => @move_toward(plan.destination)
+  }
+}
+
+fn Partner.move_toward(edit self, destination: Vector) {
+  @position = destination.plus(@position.minus(destination).shortened(speed))
+  if @position == destination { @activity = :resting(@rng.between(4, 9) * ticks_per_second) }
+}
+
+fn Partner.choose_plan(edit self) -> Plan {
+  y = @position.y
+  if @is_sitting() {
+    return Plan { move: :lie_down, destination: Vector { x: lying_x, y } }
+  }
+
+  if @rng.below(3) == 0 {
+    return Plan { move: :sit_up, destination: Vector { x: sitting_x, y } }
+  }
+
+  distance = @rng.between(20, 32) * cm
+  if y + distance > front_limit or (y - distance >= back_limit and @rng.below(2) == 0) {
+    Plan { move: :roll_in, destination: Vector { x: lying_x, y: y - distance } }
+  } else {
+    Plan { move: :roll_out, destination: Vector { x: lying_x, y: y + distance } }
+  }
+}
