@@ -35,11 +35,19 @@ pub fn confine(position: Vector, radius: Int) -> Vector {
   }
 }
 
+// Adds up each weight times its position.
+pub fn moment(loads: [Load]) -> Vector {
+  Vector {
+    x: loads.sum(load => load.grams * load.position.x),
+    y: loads.sum(load => load.grams * load.position.y),
+  }
+}
+
 // The slope along one axis that puts the center of mass straight below the anchor.
-pub spec fn lean(moment: Int, grams: Int) -> Int {
+pub spec fn lean(leverage: Int, grams: Int) -> Int {
   require grams >= 0
 
-  moment * (100 * percent) / ((empty_grams + grams) * hang)
+  leverage * (100 * percent) / ((empty_grams + grams) * hang)
 }
 
 // Returns the slope at which the cot comes to rest under these loads.
@@ -52,12 +60,7 @@ pub fn balance(loads: [Load]) -> Vector {
   // The lighter side never goes down.
   claim result.x * rightward >= 0 and result.y * outward >= 0
 
-  moment = Vector {
-    x: loads.sum(load => load.grams * load.position.x),
-    y: loads.sum(load => load.grams * load.position.y),
-  }
-
-  moment.scaled(100 * percent, (empty_grams + loads.sum(load => load.grams)) * hang)
+  moment(loads).scaled(100 * percent, (empty_grams + loads.sum(load => load.grams)) * hang)
 }
 
 // Whether `next` is nearer to `target` than `start` was, if it can be, and hasn't passed it.

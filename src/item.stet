@@ -1,5 +1,5 @@
 // The things on the cot, and how one of them slides.
-import ./cot { percent, ticks_per_second }
+import ./cot { Load, percent, ticks_per_second }
 import ./shape { Shape }
 import ./vector { Vector, cm, zero }
 
@@ -43,6 +43,11 @@ pub fn Item.position(self) -> Vector? {
 }
 
 pub fn Item.shape(self) -> Shape? { Shape { center: try @position(), radius: @kind.radius } }
+
+pub fn Item.load(self) -> Load {
+  :aboard(motion) = @state else return Load { grams: 0, position: zero }
+  Load { grams: @kind.grams, position: motion.position }
+}
 
 pub fn Item.is_at_rest(self) -> Bool { @state is :aboard(motion) and motion.velocity == zero }
 

@@ -1,0 +1,124 @@
+// Everything that hangs from the anchor: the cot, both climbers and the items. This is the whole
+// physical world, and it knows nothing about the menu.
+import random
+import ./cot { Load }
+import ./item { Item, Kind }
+import ./partner { Partner }
+import ./shape { Shape }
+import ./vector { Vector, cm, from_cm, zero }
+
+pub const player_grams = 75_000
+pub const player_radius = 13 * cm
+pub const stride = 5 * cm
+
+pub table Direction | x: Int | y: Int {
+  left              | -1     | 0
+  right             | 1      | 0
+  inward            | 0      | -1
+  outward           | 0      | 1
+}
+
+const provisions: [Kind; 9] = [:orange, :orange, :orange, :egg, :mug, :jam, :water, :bread, :pan]
+
+// The provisions are dealt onto these places, which are in centimeters.
+const starting_places = [
+  (-100, -45),
+  (-102, 0),
+  (-98, 45),
+  (-62, -52),
+  (-22, -54),
+  (18, 48),
+  (48, 42),
+  (72, -42),
+  (95, -12),
+]
+
+pub type Camp {
+  pub readonly player: Vector,
+  pub readonly partner: Partner,
+  pub readonly items: List<Item>,
+  pub readonly slope: Vector,
+}
+  claim cot.contains(@player)
+
+// The player starts at the spot that holds the cot level.
+pub fn Camp.new(seed: u32) -> Camp {
+  var rng = random.new(seed), places = starting_places
+  rng.shuffle(edit places)
+  items = List.filled_by(provisions.size, i => {
+    Item.new(provisions[i], from_cm(places[i].0, places[i].1))
+  })
+
+  Camp.with_items(items, Partner.new(rng))
+}
+
+pub fn Camp.with_items(take items: List<Item>, take sleeper: Partner) -> Camp {
+  var camp = Camp { player: zero, partner: sleeper, items, slope: zero }
+  camp.player = cot.confine(camp.level_spot(), player_radius)
+  camp
+}
+
+// Where the player would have to be for the cot to hang level.
+pub fn Camp.level_spot(self) -> Vector { cot.moment(@other_loads()).scaled(-1, player_grams) }
+
+fn Camp.other_loads(self) -> List<Load> { @items.map(thing => thing.load()) + [@partner.load()] }
+
+// The weight of everything aboard, each part times `measure` of its position.
+spec fn Camp.weighted(self, measure: fn(Vector) -> Int) -> Int {
+  player_grams * measure(@player)
+    + partner.grams * measure(@partner.position)
+    + @items.sum(thing => {
+      if thing.state is :aboard(motion) { thing.kind.grams * measure(motion.position) } else { 0 }
+    })
+}
+
+// The slope that the cot is swinging toward.
+pub fn Camp.balance(self) -> Vector {
+  claim result.x == cot.lean(@weighted(at => at.x), @weighted(_ => 1))
+  claim result.y == cot.lean(@weighted(at => at.y), @weighted(_ => 1))
+
+  loads = @other_loads() + [Load { grams: player_grams, position: @player }]
+  prove loads.sum(load => load.grams) == @weighted(_ => 1)
+  prove loads.sum(load => load.grams * load.position.x) == @weighted(at => at.x)
+  prove loads.sum(load => load.grams * load.position.y) == @weighted(at => at.y)
+  cot.balance(loads)
+}
+
+// Moves the player one stride, unless that's into Sam. The player steps over items.
+pub fn Camp.shuffle(edit self, direction: Direction) {
+  claim @items == old @items and @slope == old @slope
+
+  offset = Vector { x: direction.x * stride, y: direction.y * stride }
+  next = cot.confine(@player.plus(offset), player_radius)
+  if not @partner.shape().blocks(@player, next, player_radius) { @player = next }
+}
+
+// What a tick that ends on this slope may do to an item.
+pub spec fn is_fair_slide(before: Item, after: Item, slope: Vector) -> Bool {
+  is_held = before.is_at_rest() and not item.overcomes(slope, before.kind.grip)
+  if before.state is not :aboard(_) or is_held { return after == before }
+  after.kind == before.kind and after.state is not :eaten
+}
+
+pub fn Camp.tick(edit self) {
+  claim cot.approaches(old @slope.x, @slope.x, (old self).balance().x)
+  claim cot.approaches(old @slope.y, @slope.y, (old self).balance().y)
+  claim @items.size == old @items.size
+  claim every i in 0..@items.size { is_fair_slide((old @items)[i], @items[i], @slope) }
+
+  @slope = cot.swing(@slope, @balance())
+  @partner.tick()
+  for index in 0..@items.size {
+    obstacles = @obstacles_for(index)
+    @items[index].slide(@slope, obstacles)
+  }
+}
+
+fn Camp.obstacles_for(self, index: Size) -> List<Shape> {
+  var obstacles: List<Shape> = [Shape { center: @player, radius: player_radius }, @partner.shape()]
+  for other_index, other in @items {
+    if other_index != index and other.shape() is some(outline) { obstacles.push(outline) }
+  }
+
+  obstacles
+}

@@ -1,0 +1,103 @@
+import ./cot { percent, ticks_per_second }
+
+fn Camp.wait(edit self, seconds: Int) {
+  for _ in 0..seconds * ticks_per_second { @tick() }
+}
+
+fn camp_with(take items: List<Item>) -> Camp { Camp.with_items(items, Partner.new(random.new(1))) }
+
+test "the morning starts level, with everything apart and still" (seed: u32) {
+  var camp = Camp.new(seed)
+  for index, thing in camp.items {
+    position = thing.position() else panic("it isn't aboard")
+    expect camp.obstacles_for(index).all(other => other.gap(position, thing.kind.radius) > 0)
+  }
+
+  camp.wait(5)
+  expect camp.slope == zero and camp.items == Camp.new(seed).items
+}
+
+test "the cot tilts the way that the player shuffles" {
+  direction = each(Direction.all)
+  var camp = camp_with([])
+  camp.shuffle(direction)
+  camp.wait(1)
+  expect (camp.slope.x.sign(), camp.slope.y.sign()) == (direction.x, direction.y)
+}
+
+test "the player stops at the edge, and at Sam" {
+  var camp = camp_with([])
+  for _ in 0..50 { camp.shuffle(:right) }
+  expect camp.player == from_cm(107, 0)
+  for _ in 0..50 { camp.shuffle(:left) }
+  expect camp.player == from_cm(17, 0)
+}
+
+test "Sam's first move tilts the cot" {
+  var camp = camp_with([])
+  camp.wait(13)
+  expect camp.slope.length() > 6 * percent
+}
+
+test "the cot swings back when the water falls off" {
+  var camp = camp_with([Item.new(:water, from_cm(50, 40))])
+  for _ in 0..20 { camp.shuffle(:right) }
+  for _ in 0..8 * ticks_per_second {
+    if camp.items[0].state is :aboard(_) { camp.tick() }
+  }
+
+  expect camp.items[0].state is :lost
+  at_the_fall = camp.slope
+  camp.wait(1)
+  expect camp.slope.x < at_the_fall.x - 2 * percent and camp.slope.y < at_the_fall.y - percent
+}
+
+test "an orange that hits the pan doesn't move it" {
+  pan = Item.new(:pan, from_cm(90, 40))
+  var camp = camp_with([Item.new(:orange, from_cm(60, 40)), pan])
+  for _ in 0..5 { camp.shuffle(:right) }
+  camp.wait(2)
+  expect camp.items[0].position() is some(position) and 72 * cm < position.x < 75 * cm
+  expect camp.items[1] == pan
+}
+
+// Worked out in floats and meters, from the center of mass of a body that hangs from a point.
+fn model_balance(camp: Camp) -> (F64, F64) {
+  var masses: List<(F64, Vector)> = [
+    (9.0, zero),
+    (75.0, camp.player),
+    (55.0, camp.partner.position),
+  ]
+  for thing in camp.items {
+    if thing.state is :aboard(motion) {
+      masses.push((F64(thing.kind.grams) / 1e3, motion.position))
+    }
+  }
+
+  var total = 0.0, x = 0.0, y = 0.0
+  for (mass, position) in masses {
+    total += mass
+    x += mass * F64(position.x) / 1e6
+    y += mass * F64(position.y) / 1e6
+  }
+
+  (x / total / 1.2, y / total / 1.2)
+}
+
+test "in any play, the balance matches a model and no two items overlap" (
+  seed: u32,
+  moves: [Direction; 12],
+) {
+  var camp = Camp.new(seed)
+  for direction in moves {
+    for _ in 0..5 { camp.shuffle(direction) }
+    camp.wait(1)
+    (x, y) = model_balance(camp)
+    expect (F64(camp.balance().x) - x * 1e6).hypot(F64(camp.balance().y) - y * 1e6) < 2.0
+
+    outlines = camp.items.filter_map(thing => thing.shape())
+    for index, outline in outlines {
+      expect outlines[..index].all(other => other.gap(outline.center, outline.radius) >= 0)
+    }
+  }
+}
