@@ -41,6 +41,15 @@ pub type Camp {
 }
   claim cot.contains(@player)
 
+  // No item appears, vanishes or turns into another, and what's eaten or lost stays so.
+  claim every method { keeps_account(old @items, @items) }
+
+pub spec fn keeps_account(before: [Item], after: [Item]) -> Bool {
+  after.size == before.size and every i in 0..before.size {
+    after[i].kind == before[i].kind and (before[i].state is :aboard(_) or after[i] == before[i])
+  }
+}
+
 // The player starts at the spot that holds the cot level.
 pub fn Camp.new(seed: u32) -> Camp {
   var rng = random.new(seed), places = starting_places
@@ -112,6 +121,12 @@ pub fn Camp.tick(edit self) {
     obstacles = @obstacles_for(index)
     @items[index].slide(@slope, obstacles)
   }
+}
+
+pub fn Camp.eat(edit self, index: Size) {
+  require index < @items.size
+
+  @items[index].eat()
 }
 
 fn Camp.obstacles_for(self, index: Size) -> List<Shape> {

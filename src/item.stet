@@ -4,14 +4,14 @@ import ./shape { Shape }
 import ./vector { Vector, cm, zero }
 
 // `grip` is the steepest slope on which the item stays at rest.
-pub table Kind | grams: Size | grip: Size   | radius: Size {
-  orange       | 250         | 2 * percent  | 6 * cm
-  egg          | 60          | 5 * percent  | 5 * cm
-  mug          | 400         | 8 * percent  | 7 * cm
-  jam          | 600         | 11 * percent | 7 * cm
-  water        | 8000        | 14 * percent | 9 * cm
-  bread        | 500         | 16 * percent | 9 * cm
-  pan          | 2500        | 20 * percent | 11 * cm
+pub table Kind | grams: Size | grip: Size   | radius: Size | is_food: Bool {
+  orange       | 250         | 2 * percent  | 6 * cm       | true
+  egg          | 60          | 5 * percent  | 5 * cm       | true
+  mug          | 400         | 8 * percent  | 7 * cm       | false
+  jam          | 600         | 11 * percent | 7 * cm       | true
+  water        | 8000        | 14 * percent | 9 * cm       | false
+  bread        | 500         | 16 * percent | 9 * cm       | true
+  pan          | 2500        | 20 * percent | 11 * cm      | false
 }
 
 // Velocities are in micrometers a tick.
@@ -52,7 +52,7 @@ pub fn Item.load(self) -> Load {
 pub fn Item.is_at_rest(self) -> Bool { @state is :aboard(motion) and motion.velocity == zero }
 
 pub fn Item.eat(edit self) {
-  require @state is :aboard(_)
+  require @state is :aboard(_) and @kind.is_food
 
   @state = :eaten
 }

@@ -1,0 +1,165 @@
+// The courses, and where each item is needed.
+import ./camp { Camp }
+import ./cot { ticks_per_second }
+import ./item { Item, Kind }
+import ./shape { Shape }
+import ./vector { cm, from_cm }
+
+pub type Goal = sam | kettle | stove | beside(Kind)
+
+// A step is done when an item of this kind has spent `ticks` at the goal, in one visit or several.
+// The item is then eaten if it's food, and so is an item that was its goal.
+pub data Step { kind: Kind, goal: Goal, ticks: Size = 1, hint: Text, outcome: Text }
+
+pub table Course | title: Str {
+  fruit          | "Oranges"
+  tea            | "Tea"
+  toast          | "Bread and jam"
+  fry_up         | "Fried egg"
+}
+
+const heating_ticks = 3 * ticks_per_second / 2
+
+pub fn Course.steps(self) -> List<Step> {
+  match self {
+    :fruit => [
+      Step {
+        kind: :orange,
+        goal: :sam,
+        hint: "orange to Sam's head",
+        outcome: "Sam eats it, eyes shut.",
+      },
+      Step {
+        kind: :orange,
+        goal: :sam,
+        hint: "one more to Sam",
+        outcome: "Sam peels this one for you.",
+      },
+    ]
+    :tea => [
+      Step {
+        kind: :mug,
+        goal: :kettle,
+        ticks: heating_ticks,
+        hint: "mug under the kettle",
+        outcome: "The tea is poured.",
+      },
+      Step { kind: :mug, goal: :sam, hint: "mug to Sam's head", outcome: "Sam drains the mug." },
+    ]
+    :toast => [
+      Step {
+        kind: :jam,
+        goal: :beside(:bread),
+        hint: "jam to the bread",
+        outcome: "Sticky fingers all round.",
+      },
+    ]
+    :fry_up => [
+      Step {
+        kind: :pan,
+        goal: :stove,
+        ticks: heating_ticks,
+        hint: "pan onto the stove",
+        outcome: "The pan is hot.",
+      },
+      Step {
+        kind: :egg,
+        goal: :beside(:pan),
+        hint: "egg to the pan",
+        outcome: "Sunny side up, like the morning.",
+      },
+    ]
+  }
+}
+
+pub const kettle_spot = Shape { center: from_cm(28, -42), radius: 10 * cm }
+pub const stove_spot = Shape { center: from_cm(85, 38), radius: 9 * cm }
+
+// How near an item has to get to Sam's head, or to another item.
+const reach = 6 * cm
+
+// The area that an item has to touch. It's none if the goal is an item that has gone.
+pub fn Goal.area(self, world: Camp) -> Shape? {
+  match self {
+    :sam => within_reach(world.partner.head())
+    :kettle => kettle_spot
+    :stove => stove_spot
+    :beside(kind) => within_reach(try world.items[try find_aboard(world, kind)].shape())
+  }
+}
+
+fn within_reach(outline: Shape) -> Shape { Shape { ..outline, radius: outline.radius + reach } }
+
+fn is_aboard(thing: Item, kind: Kind) -> Bool { thing.kind == kind and thing.state is :aboard(_) }
+
+fn find_aboard(world: Camp, kind: Kind) -> Size? {
+  world.items.find_where(thing => is_aboard(thing, kind))
+}
+
+// Whether this item is of the kind that the step needs, and is at its goal.
+pub fn Step.is_met_by(self, thing: Item, world: Camp) -> Bool {
+  thing.kind == @kind
+    and thing.position() is some(position)
+    and @goal.area(world) is some(area)
+    and area.gap(position, thing.kind.radius) <= 0
+}
+
+fn Step.uses_kind(self, kind: Kind) -> Bool { @kind == kind or @goal == :beside(kind) }
+
+// Food is used up by each step, while one mug or pan does for them all.
+fn has_enough(world: Camp, steps: [Step], kind: Kind) -> Bool {
+  use_count = steps.count(step => step.uses_kind(kind))
+  needed = if kind.is_food { use_count } else { min(use_count, 1) }
+  world.items.count(thing => is_aboard(thing, kind)) >= needed
+}
+
+pub type Status = open | served | spoiled
+
+// A course, and how far along it is.
+pub type Order {
+  pub readonly course: Course,
+  pub readonly steps_done: Size = 0,
+  pub readonly ticks_at_goal: Size = 0,
+}
+
+pub fn Order.new(course: Course) -> Order { Order { course } }
+
+// Returns none once the course is served.
+pub fn Order.next_step(self) -> Step? { @course.steps().get(@steps_done) }
+
+pub fn Order.is_served(self) -> Bool { @steps_done >= @course.steps().size }
+
+pub fn Order.status(self, world: Camp) -> Status {
+  if @is_served() { return :served }
+
+  steps = @course.steps()
+  if Kind.all.all(kind => has_enough(world, steps[@steps_done..], kind)) { :open } else { :spoiled }
+}
+
+// Gives the course one tick's credit if its next item is in place.
+pub fn Order.advance(edit self, edit world: Camp) {
+  claim @course == old @course and camp.keeps_account(old world.items, world.items)
+
+  // Steps are done one at a time, and each only with its item at its goal.
+  claim if @steps_done != old @steps_done {
+    @steps_done == old @steps_done + 1
+      and (old self).next_step() is some(due)
+      and (old world.items).any(thing => due.is_met_by(thing, old world))
+  }
+
+  // Nothing is eaten for nothing.
+  claim if @steps_done == old @steps_done { world.items == old world.items }
+
+  if @status(world) is not :open { return }
+  step = @next_step() else panic("an open course has a step left")
+  index = world.items.find_where(thing => step.is_met_by(thing, world)) else return
+  @ticks_at_goal += 1
+  if @ticks_at_goal < step.ticks { return }
+
+  if step.kind.is_food { world.eat(index) }
+  if step.goal is :beside(kind) and kind.is_food {
+    world.eat(find_aboard(world, kind) else panic("a goal that was reached is aboard"))
+  }
+
+  (@steps_done, @ticks_at_goal) = (@steps_done + 1, 0)
+}

@@ -1,0 +1,67 @@
+import random
+import ./partner { Partner }
+
+// Sam's head is at (-16, 0).
+fn camp_with(things: [(Kind, Int, Int)]) -> Camp {
+  items = things.map(((kind, x, y)) => Item.new(kind, from_cm(x, y)))
+  Camp.with_items(items, Partner.new(random.new(1)))
+}
+
+fn order_after(course: Course, edit world: Camp, ticks: Int) -> Order {
+  var order = Order.new(course)
+  for _ in 0..ticks { order.advance(edit world) }
+  order
+}
+
+fn eaten(world: Camp) -> List<Bool> { world.items.map(thing => thing.state is :eaten) }
+
+test "jam within reach of the bread is served, and both are eaten" {
+  var world = camp_with([(:jam, 50, 0), (:bread, 72, 0), (:orange, 60, 15)])
+  expect order_after(:toast, edit world, 1).status(world) == :served
+  expect eaten(world) == [true, true, false]
+}
+
+test "jam that's just out of reach isn't served" {
+  var world = camp_with([(:jam, 50, 0), (:bread, 73, 0)])
+  expect order_after(:toast, edit world, 100).status(world) == :open
+}
+
+test "Sam takes two of the oranges that arrive, and none that are elsewhere" {
+  var world =
+    camp_with([(:orange, -60, 22), (:orange, -16, 22), (:orange, 6, 0), (:orange, -16, -22)])
+  expect order_after(:fruit, edit world, 10).is_served()
+  expect eaten(world) == [false, true, true, false]
+}
+
+test "the mug fills in a second and a half, and stays aboard after Sam has drunk" {
+  var pouring = camp_with([(:mug, 28, -42)]), drinking = camp_with([(:mug, -16, 23)])
+  expect order_after(:tea, edit pouring, 29).steps_done == 0
+  var order = order_after(:tea, edit pouring, 30)
+  expect order.steps_done == 1
+
+  order.advance(edit drinking)
+  expect order.is_served() and drinking.items[0].state is :aboard(_)
+}
+
+test "an empty mug, a cold pan and the wrong item count for nothing" {
+  var world = camp_with([(:mug, -16, 23), (:pan, 28, -42), (:egg, 45, -42), (:jam, 85, 38)])
+  course = each(Course.tea, Course.fry_up)
+  expect order_after(course, edit world, 100) == Order.new(course)
+}
+
+test "an egg fries once the pan is hot" {
+  var world = camp_with([(:pan, 85, 38), (:egg, 85, 55)])
+  expect order_after(:fry_up, edit world, 31).is_served() and eaten(world) == [false, true]
+}
+
+test "a course is spoiled when any step that's left lacks an item" {
+  expect Order.new(:fruit).status(camp_with([(:orange, 50, 0)])) == :spoiled
+  expect Order.new(:tea).status(camp_with([(:water, 50, 0)])) == :spoiled
+  expect Order.new(:toast).status(camp_with([(each(Kind.jam, Kind.bread), 50, 0)])) == :spoiled
+  expect Order.new(:fry_up).status(camp_with([(each(Kind.pan, Kind.egg), 50, 0)])) == :spoiled
+}
+
+test "a course stays open while there's just enough for it" {
+  expect Order { course: :fruit, steps_done: 1 }.status(camp_with([(:orange, 50, 0)])) == :open
+  expect Order.new(:tea).status(camp_with([(:mug, 50, 0)])) == :open
+}
