@@ -24,7 +24,7 @@ pub type Item { pub readonly kind: Kind, pub readonly state: State }
   claim if @state is :aboard(motion) { cot.contains(motion.position) }
 
 // The hem around the three open sides stops whatever hits it no faster than this.
-pub const hem_speed = 25 * cm / ticks_per_second
+pub const hem_speed = 20 * cm / ticks_per_second
 
 // Gravity is slowed down, and the fabric drags, to give the player time to react. These make an
 // item's top speed about 2.4 cm a second for each percent of slope beyond its friction.

@@ -136,9 +136,18 @@ pub fn Order.status(self, world: Camp) -> Status {
   if Kind.all.all(kind => has_enough(world, steps[@steps_done..], kind)) { :open } else { :spoiled }
 }
 
+// Whether the slope and the items are the same, except that some food aboard may have been eaten.
+pub spec fn only_eats(before: Camp, after: Camp) -> Bool {
+  after.slope == before.slope
+    and camp.keeps_account(before.items, after.items)
+    and every i, thing in after.items {
+      thing == before.items[i] or (thing.kind.is_food and thing.state is :eaten)
+    }
+}
+
 // Gives the course one tick's credit if its next item is in place.
 pub fn Order.advance(edit self, edit world: Camp) {
-  claim @course == old @course and camp.keeps_account(old world.items, world.items)
+  claim @course == old @course and only_eats(old world, world)
 
   // Steps are done one at a time, and each only with its item at its goal.
   claim if @steps_done != old @steps_done {

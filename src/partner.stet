@@ -12,8 +12,8 @@ const lying_x = -42 * cm
 const sitting_x = -68 * cm
 
 // Rolling keeps Sam's middle between these, which leaves room for the player to counter it.
-const back_limit = -25 * cm
-const front_limit = 40 * cm
+const back_limit = -28 * cm
+const front_limit = 48 * cm
 
 const speed = 20 * cm / ticks_per_second
 pub const warning_ticks = 2 * ticks_per_second
@@ -81,7 +81,7 @@ fn Partner.choose_plan(edit self) -> Plan {
     return Plan { move: :sit_up, destination: Vector { x: sitting_x, y } }
   }
 
-  distance = @rng.between(20, 32) * cm
+  distance = @rng.between(26, 38) * cm
   if y + distance > front_limit or (y - distance >= back_limit and @rng.below(2) == 0) {
     Plan { move: :roll_in, destination: Vector { x: lying_x, y: y - distance } }
   } else {

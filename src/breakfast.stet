@@ -1,0 +1,74 @@
+// One game: a camp, an order for each course, and the score.
+import ./camp { Camp, Direction }
+import ./item { Item, Kind }
+import ./menu { Course, Order }
+
+pub type Breakfast {
+  pub readonly world: Camp,
+  pub readonly orders: List<Order>,
+  pub readonly ticks: Size = 0,
+}
+
+pub data Score { served: List<Course>, dropped: List<Kind> }
+
+pub fn Breakfast.new(seed: u32) -> Breakfast {
+  Breakfast { world: Camp.new(seed), orders: Course.all.map(course => Order.new(course)) }
+}
+
+pub fn Breakfast.is_over(self) -> Bool { @orders.all(order => order.status(@world) is not :open) }
+
+pub fn Breakfast.shuffle(edit self, direction: Direction) {
+  claim @world.items == old @world.items and @orders == old @orders
+
+  if not @is_over() { @world.shuffle(direction) }
+}
+
+pub fn Breakfast.tick(edit self) {
+  claim camp.keeps_account(old @world.items, @world.items)
+
+  // An item at rest neither moves nor falls while its grip holds, though it may be eaten.
+  claim every i, before in old @world.items {
+    if before.is_at_rest() and not item.overcomes(@world.slope, before.kind.grip) {
+      @world.items[i] == before or @world.items[i].state is :eaten
+    }
+  }
+
+  if @is_over() { return }
+  @ticks += 1
+  @world.tick()
+  spec slid = @world
+  for edit order in @orders {
+    invariant menu.only_eats(slid, @world)
+
+    order.advance(edit @world)
+  }
+}
+
+pub fn Breakfast.score(self) -> Score {
+  claim every course: Course {
+    result.served.count(listed => listed == course)
+      == @orders.count(order => order.course == course and order.is_served())
+  }
+
+  claim every kind: Kind {
+    result.dropped.count(listed => listed == kind)
+      == @world.items.count(thing => thing.kind == kind and thing.state is :lost)
+  }
+
+  Score {
+    served: @orders.filter(order => order.is_served()).map(order => order.course),
+    dropped: @world.items.filter(thing => thing.state is :lost).map(thing => thing.kind),
+  }
+}
+
+pub fn Score.served_line(self) -> Text {
+  "Served {@served.size} of {Course.all.size}: {listing(@served.map(course => Text(course.title)))}"
+}
+
+pub fn Score.dropped_line(self) -> Text {
+  "Dropped {@dropped.size}: {listing(@dropped.map(kind => Text(kind.name)))}"
+}
+
+fn listing(names: [Text]) -> Text {
+  if names.is_empty() { "nothing" } else { names.join(", ") }
+}

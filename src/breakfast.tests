@@ -1,0 +1,86 @@
+import ./cook
+import ./cot { ticks_per_second }
+
+fn cooked(seed: u32) -> Breakfast {
+  var game = Breakfast.new(seed)
+  while not game.is_over() and game.ticks < 300 * ticks_per_second {
+    if cook.choose_direction(game) is some(direction) { game.shuffle(direction) }
+    for _ in 0..cook.ticks_per_key { game.tick() }
+  }
+
+  game
+}
+
+fn after_leaning(seed: u32, direction: Direction, seconds: Int) -> Breakfast {
+  var game = Breakfast.new(seed)
+  for _ in 0..seconds * ticks_per_second {
+    game.shuffle(direction)
+    game.tick()
+  }
+
+  game
+}
+
+test "a new game has an empty score" (seed: u32) {
+  game = Breakfast.new(seed)
+  expect game.orders.all(order => order.status(game.world) is :open) and not game.is_over()
+  expect game.score().served_line() == "Served 0 of 4: nothing"
+  expect game.score().dropped_line() == "Dropped 0: nothing"
+}
+
+test "the score names each course and each thing" {
+  score = Score { served: [:tea, :toast], dropped: [:orange, :orange, :pan] }
+  expect score.served_line() == "Served 2 of 4: Tea, Bread and jam"
+  expect score.dropped_line() == "Dropped 3: orange, orange, pan"
+}
+
+// The cook watches only the item that it's moving, so it often loses the egg.
+test "a hasty cook serves most of breakfast, and sometimes all of it" {
+  served = List.filled_by(24, seed => cooked(u32(seed)).score().served.size)
+  expect served.min() == 3 and served.max() == 4
+}
+
+test "Sam drops things if the player never counters" {
+  var game = Breakfast.new(0)
+  for _ in 0..120 * ticks_per_second { game.tick() }
+  expect game.score().served.is_empty() and game.score().dropped.has(:orange)
+}
+
+test "lunging to the end of the cot throws things off" (seed: u32) {
+  expect after_leaning(seed, :right, 6).score().dropped.size > 0
+}
+
+test "nothing changes once breakfast is over" {
+  finished = cooked(3)
+  var game = copy finished
+  game.shuffle(each(Direction.all))
+  game.tick()
+  expect finished.is_over() and game.ticks == finished.ticks
+  expect game.world.player == finished.world.player and game.world.items == finished.world.items
+}
+
+test "in any play, the score agrees with the items, and a closed course stays so" (
+  seed: u32,
+  moves: [Direction; 16],
+) {
+  var game = Breakfast.new(seed)
+  for direction in moves {
+    statuses = game.orders.map(order => order.status(game.world))
+    for _ in 0..2 * ticks_per_second {
+      if game.ticks % 4 == 0 { game.shuffle(direction) }
+      game.tick()
+    }
+
+    for index, status in statuses {
+      expect status is :open or game.orders[index].status(game.world) == status
+    }
+  }
+
+  score = game.score()
+  eaten = game.world.items.filter(thing => thing.state is :eaten).map(thing => thing.kind)
+  aboard = game.world.items.count(thing => thing.position() is not none)
+  expect aboard + eaten.size + score.dropped.size == 9
+  expect score.served.has(:fruit) == (eaten.count(kind => kind is :orange) == 2)
+  expect score.served.has(:toast) == eaten.has(:jam) and eaten.has(:jam) == eaten.has(:bread)
+  expect score.served.has(:fry_up) == eaten.has(:egg)
+}

@@ -1,0 +1,33 @@
+// A computer player for tests. It leans each item toward its goal, a little beyond its grip.
+import ./breakfast { Breakfast }
+import ./camp { Camp, Direction }
+import ./cot { percent }
+import ./menu { Step }
+import ./vector { Vector, cm, zero }
+
+// It presses five keys a second at most, as a person could.
+pub const ticks_per_key = 4
+
+pub fn choose_direction(game: Breakfast) -> Direction? {
+  world = game.world
+  step = try (try game.orders.first_where(order => order.status(world) is :open)).next_step()
+  wanted = wanted_slope(world, step) else zero
+  best = try Direction.all.min_by(direction => miss_after(world, direction, wanted))
+  if miss_after(world, best, wanted) < wanted.minus(world.balance()).length() { best } else { none }
+}
+
+fn miss_after(take world: Camp, direction: Direction, wanted: Vector) -> Int {
+  world.shuffle(direction)
+  wanted.minus(world.balance()).length()
+}
+
+fn wanted_slope(world: Camp, step: Step) -> Vector? {
+  area = try step.goal.area(world)
+  candidates =
+    world.items.filter(thing => thing.kind == step.kind).filter_map(thing => thing.position())
+  position = try candidates.min_by(candidate => area.gap(candidate, 0))
+  if area.gap(position, step.kind.radius) < 0 { return none }
+
+  way = area.center.minus(position)
+  way.scaled(step.kind.grip + 3 * percent, way.length())
+}
