@@ -1,0 +1,53 @@
+import ./cook
+
+fn App.wait(edit self, ticks: Int) {
+  for _ in 0..ticks { @tick() }
+}
+
+test "time stands still before the first move, and during a pause" {
+  var app = App.new(1)
+  app.wait(10)
+  expect app.game.ticks == 0
+
+  app.shuffle(:right)
+  app.wait(10)
+  app.toggle_pause()
+  app.wait(10)
+  expect app.game.ticks == 10
+}
+
+test "the selection goes round the courses" {
+  var app = App.new(1)
+  for expected in [1, 2, 3, 0] {
+    app.select_next()
+    expect app.selected == expected
+  }
+}
+
+test "each drop is announced and seen to fall, once" {
+  var app = App.new(u32(each(0..4))), seen = List<Kind>()
+  for _ in 0..15 * ticks_per_second {
+    app.shuffle(:right)
+    app.tick()
+    fresh = app.falls.filter(fall => fall.age == 0).map(fall => fall.kind)
+    if fresh.last() is some(kind) { expect app.news?.text == farewell(kind) }
+    seen.append(fresh)
+  }
+
+  expect seen.size > 0 and seen.sorted_by(kind => Int(kind)) == app.game.score().dropped
+  expect app.falls.is_empty()
+}
+
+test "the selection stays on an open course, and the score follows the last one" {
+  var app = App.new(3)
+  app.toggle_pause()
+  while not app.game.is_over() {
+    expect app.selected_step() is not none
+    if cook.choose_direction(app.game) is some(direction) { app.shuffle(direction) }
+    app.wait(cook.ticks_per_key)
+  }
+
+  expect app.phase is :playing and app.news is some(news) and news.text.contains("served!")
+  app.wait(fall_ticks)
+  expect app.phase is :finished
+}
