@@ -65,7 +65,11 @@ pub fn Stage.shade(self, point: Point, goal: Shape?, seconds: F64) -> Rgb {
 }
 
 fn Stage.floor_color(self, position: Vector, goal: Shape?) -> Rgb {
-  if cot.confine(position, 4 * cm) != position { return 0xC9CED6 }
+  // The hem is a whole unit wide as the camera sees it, or it would be drawn with gaps.
+  (_, out) = @descent()
+  from_end = F64(cot.half_length - position.x.abs())
+  from_side = F64(cot.half_width - position.y.abs()) * out
+  if min(from_end, from_side) <= unit { return 0xAEB6C2 }
 
   stove_gap = menu.stove_spot.gap(position, 0)
   if stove_gap < -2 * cm { return 0xFF6A3D }

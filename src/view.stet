@@ -5,6 +5,7 @@ import ./app { App }
 import ./camp { Direction }
 import ./cot { ticks_per_second }
 import ./partner { Move }
+import ./scene
 
 table keys_for(direction: Direction) -> [tui.Key; 2] {
   :left    => [:left, :char('h')]
@@ -16,7 +17,7 @@ table keys_for(direction: Direction) -> [tui.Key; 2] {
 // This runs again after every key or timer, so change the state only inside a handler.
 pub fn show(edit state: App) {
   header(state)
-  ui.spacer()
+  ui.canvas((edit frame) => scene.draw(edit frame, state))
   news_line(state)
   ui.label(" ←↑↓→ shuffle   Tab next course   Space pause and name things   q quit", style: Style {
     dim: true,

@@ -1,0 +1,150 @@
+// The picture of the camp: the rigging, the climbers and the items, drawn over the stage.
+import extra/tui { Frame, Style }
+import ./app { App, Fall }
+import ./camp { Camp }
+import ./cot { half_length, half_width, ticks_per_second }
+import ./menu { kettle_spot, stove_spot }
+import ./partner { Move, Partner }
+import ./picture { Picture, Point, Rgb, terminal_color, whole }
+import ./sprites
+import ./stage { Stage }
+import ./vector { Vector, cm, zero }
+
+// Heights above the floor, in the stage's units.
+const anchor_lift = 23.0
+const kettle_lift = 7.5
+
+// Something that stands on the floor. `lift` is the height of its sprite's middle.
+data Figure { name: Str, sprite: Str, position: Vector, lift: F64 }
+
+pub fn draw(edit frame: Frame, state: App) {
+  if frame.columns == 0 or frame.rows == 0 { return }
+
+  world = state.game.world
+  camera = Stage.new(frame.columns, frame.rows, world.slope)
+  goal = if state.selected_step() is some(step) { step.goal.area(world) } else { none }
+  seconds = F64(state.game.ticks) / F64(ticks_per_second)
+  var canvas = Picture.new(frame.columns, frame.rows, point => camera.shade(point, goal, seconds))
+
+  draw_straps(edit canvas, camera)
+  stamp(edit canvas, sprites.level_mark, camera.project(world.level_spot()), camera.zoom)
+  for figure in figures(world) {
+    stamp(edit canvas, figure.sprite, camera.project(figure.position, figure.lift), camera.zoom)
+  }
+
+  draw_kettle(edit canvas, camera, is_pouring(state))
+  for fall in state.falls { draw_fall(edit canvas, camera, fall) }
+  canvas.show(edit frame)
+
+  match state.phase {
+    :waiting | :paused => write_names(edit frame, camera, world)
+    :playing => write_cues(edit frame, camera, state)
+    :finished => {}
+  }
+}
+
+fn stamp(edit canvas: Picture, sprite: Str, center: Point, zoom: F64) {
+  canvas.stamp(sprite.words().list(), center, zoom, sprites.ink)
+}
+
+// Everything on the floor, in the order to draw it. Items come last, so a climber never hides one.
+fn figures(world: Camp) -> List<Figure> {
+  player = Figure { name: "you", sprite: sprites.player, position: world.player, lift: 1.0 }
+  items = world.items.filter_map(thing => {
+    Figure {
+      name: thing.kind.name,
+      sprite: sprites.of_item(thing.kind),
+      position: try thing.position(),
+      lift: 0.5,
+    }
+  })
+
+  [sam_figure(world.partner), player] + items.sorted_by(figure => figure.position.y)
+}
+
+fn sam_figure(sam: Partner) -> Figure {
+  length = sam.shape().half_length
+  (sprite, lift) = if length > 18 * cm {
+    (sprites.sam_lying, 0.0)
+  } else if length > 6 * cm {
+    (sprites.sam_rising, 1.0)
+  } else {
+    (sprites.sam_sitting, 1.5)
+  }
+
+  Figure { name: "Sam", sprite, position: sam.position, lift }
+}
+
+fn draw_straps(edit canvas: Picture, camera: Stage) {
+  anchor = camera.project(zero, anchor_lift)
+  for x in [2 * cm - half_length, half_length - 2 * cm] {
+    canvas.line(anchor, camera.project(Vector { x, y: -half_width }), 0xF0D9A8, 0.8)
+
+    // The front straps cross the floor, so they're faint.
+    canvas.line(anchor, camera.project(Vector { x, y: half_width }), 0xF0D9A8, 0.18)
+  }
+
+  canvas.line(anchor, camera.project(kettle_spot.center, kettle_lift), 0x2A2428, 0.7)
+  stamp(edit canvas, sprites.anchor, anchor, camera.zoom)
+}
+
+fn is_pouring(state: App) -> Bool {
+  world = state.game.world
+  state.game.orders.any(order => {
+    order.next_step() is some(step)
+      and step.goal is :kettle
+      and world.items.any(thing => step.is_met_by(thing, world))
+  })
+}
+
+fn draw_kettle(edit canvas: Picture, camera: Stage, pours: Bool) {
+  center = camera.project(kettle_spot.center, kettle_lift)
+  if pours {
+    canvas.line(center, camera.project(kettle_spot.center, 1.0), 0xD98A3D, 1.0)
+  }
+
+  stamp(edit canvas, sprites.kettle, center, camera.zoom)
+}
+
+// It carries on outward, speeds up downward, and shrinks into the distance.
+fn draw_fall(edit canvas: Picture, camera: Stage, fall: Fall) {
+  seconds = F64(fall.age) / F64(ticks_per_second)
+  position = fall.motion.position.plus(fall.motion.velocity.scaled(16 * fall.age, 8 + fall.age))
+  center = camera.project(position, -18.0 * seconds * seconds)
+  stamp(edit canvas, sprites.of_item(fall.kind), center, camera.zoom / (1.0 + seconds * seconds))
+}
+
+fn write_names(edit frame: Frame, camera: Stage, world: Camp) {
+  write_tag(edit frame, camera.project(kettle_spot.center, kettle_lift + 3.0), "kettle")
+  write_tag(edit frame, camera.project(stove_spot.center, -3.5), "stove")
+  for figure in figures(world) {
+    write_tag(edit frame, camera.project(figure.position, -2.8), figure.name)
+  }
+}
+
+table move_cue(move: Move) -> Str {
+  :roll_in  => "↑↑"
+  :roll_out => "↓↓"
+  :sit_up   => "←←"
+  :lie_down => "→→"
+}
+
+// Shows which way Sam's weight is about to go, and points at the item that's wanted.
+fn write_cues(edit frame: Frame, camera: Stage, state: App) {
+  world = state.game.world
+  if world.partner.plan() is some(plan) {
+    write_tag(edit frame, camera.project(world.partner.position), move_cue(plan.move), 0xFFDD33)
+  }
+
+  step = state.selected_step() else return
+  for thing in world.items {
+    if thing.kind == step.kind and thing.position() is some(position) {
+      write_tag(edit frame, camera.project(position, 3.2), "▼", 0xC8F59A)
+    }
+  }
+}
+
+fn write_tag(edit frame: Frame, center: Point, text: Str, color: Rgb = 0xFFFFFF) {
+  style = Style { color: terminal_color(color), background: terminal_color(0x1B4048) }
+  frame.put(whole(center.x) - text.char_count() / 2, whole(center.y / 2.0), text, style)
+}

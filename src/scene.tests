@@ -1,0 +1,45 @@
+import ./camp { Direction }
+import ./item { Kind }
+
+fn drawn(state: App) -> Text {
+  var frame = Frame.new((56, 21))
+  draw(edit frame, state)
+  frame.text()
+}
+
+test "everything is named before the game starts" (seed: u32) {
+  text = drawn(App.new(seed))
+  expect Kind.all.all(kind => text.contains(kind.name)) and text.count("orange") == 3
+  expect ["you", "Sam", "kettle", "stove"].all(name => text.contains(name))
+}
+
+test "in play, only the items for the selected course are marked" {
+  var state = App.new(1)
+  state.toggle_pause()
+  expect drawn(state).count("▼") == 3 and not drawn(state).contains("orange")
+  state.select_next()
+  expect drawn(state).count("▼") == 1
+}
+
+test "an arrow on Sam shows the move that's coming" {
+  var state = App.new(1)
+  state.toggle_pause()
+  for _ in 0..9 * ticks_per_second { state.tick() }
+  expect state.game.world.partner.plan() is some(plan)
+    and drawn(state).contains(move_cue(plan.move))
+}
+
+test "the steepest tilts can be drawn, with things falling" {
+  corner = [each(Direction.inward, Direction.outward), each(Direction.left, Direction.right)]
+  var state = App.new(1)
+  for direction in corner {
+    for _ in 0..40 { state.shuffle(direction) }
+  }
+
+  for _ in 0..6 * ticks_per_second {
+    state.tick()
+    _ = drawn(state)
+  }
+
+  expect state.game.score().dropped.size > 0
+}
