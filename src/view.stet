@@ -6,6 +6,7 @@ import ./camp { Direction }
 import ./cot { ticks_per_second }
 import ./partner { Move }
 import ./scene
+import ./sidebar
 
 table keys_for(direction: Direction) -> [tui.Key; 2] {
   :left    => [:left, :char('h')]
@@ -17,7 +18,11 @@ table keys_for(direction: Direction) -> [tui.Key; 2] {
 // This runs again after every key or timer, so change the state only inside a handler.
 pub fn show(edit state: App) {
   header(state)
-  ui.canvas((edit frame) => scene.draw(edit frame, state))
+  ui.row(height: :fill, () => {
+    ui.canvas((edit frame) => scene.draw(edit frame, state))
+    sidebar.show(state)
+  })
+
   news_line(state)
   ui.label(" ←↑↓→ shuffle   Tab next course   Space pause and name things   q quit", style: Style {
     dim: true,

@@ -46,7 +46,7 @@ test "the clock runs from the first key, and Space stops it" {
 test "Tab selects the next course" {
   var player = Player.new(1)
   player.press(" \t")
-  expect player.state.selected == 1
+  expect player.state.selected == 1 and player.screen().contains("▶ Tea")
 }
 
 test "the player is warned before Sam moves" {
@@ -61,4 +61,20 @@ test "a screen of any size can be drawn" (columns: u8, rows: u8) {
   var player = Player.new(1, (Int(columns), Int(rows) / 4))
   player.press("lq")
   expect player.session.has_quit()
+}
+
+test "the instructions and the menu both fit on 80 by 24" {
+  var player = Player.new(1)
+  expect player.screen().contains("hold the cot level.") and not player.screen().contains("…")
+  player.press(" ")
+  expect player.screen().contains("mug under the kettle") and not player.screen().contains("…")
+}
+
+test "the gauges show which grips the slope has overcome" {
+  var player = Player.new(1)
+  player.press("lll")
+  player.wait(30)
+  for line in ["Slope 6% →", "orange ■ →", "egg    ■■■ →", "mug    ■■■·", "pan    ■■■·······"] {
+    expect player.screen().contains(line)
+  }
 }
