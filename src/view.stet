@@ -2,8 +2,10 @@
 import extra/term_ui as ui
 import extra/tui { Style }
 import ./app { App }
+import ./breakfast { Score }
 import ./camp { Direction }
 import ./cot { ticks_per_second }
+import ./menu { Course }
 import ./partner { Move }
 import ./scene
 import ./sidebar
@@ -28,7 +30,7 @@ pub fn show(edit state: App) {
     dim: true,
   })
 
-  handle_input(edit state)
+  if state.phase is :finished { score_card(edit state) } else { handle_input(edit state) }
 }
 
 fn handle_input(edit state: App) {
@@ -81,4 +83,32 @@ fn news_line(state: App) {
       ui.label("{warning(plan.move)} ", style: Style { color: :yellow, bold: true })
     }
   })
+}
+
+// It appears by itself, so it takes none of the keys that a player is likely to be holding.
+fn score_card(edit state: App) {
+  score = state.game.score()
+  ui.dialog("score", "Morning {state.seed}: breakfast is over", width: :fixed(58), () => {
+    ui.column(gap: 1, padding: (1, 1), () => {
+      ui.text(score.served_line(), style: Style { color: :green })
+      ui.text(score.dropped_line(), style: Style {
+        color: if score.dropped.is_empty() { :green } else { :red },
+      })
+
+      ui.text(verdict(score))
+      if ui.is_pressed(:char('n'), help: "next morning") { state = state.next_morning() }
+      if ui.is_pressed(:char('r'), help: "this one again") { state = App.new(state.seed) }
+      if ui.is_pressed(:char('q'), help: "quit") { ui.quit() }
+      ui.key_help()
+    })
+  })
+}
+
+fn verdict(score: Score) -> Str {
+  match score.served.size {
+    0 => "The ravens had a lovely breakfast."
+    count if count < Course.all.size => "Sam asks whether there's any more."
+    _ if score.dropped.is_empty() => "The best table on the wall."
+    else => "Well fed, with a little less to haul."
+  }
 }

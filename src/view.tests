@@ -78,3 +78,34 @@ test "the gauges show which grips the slope has overcome" {
     expect player.screen().contains(line)
   }
 }
+
+fn after_a_disaster() -> Player {
+  var player = Player.new(1)
+  player.press("l".repeat(20) + "j".repeat(20))
+  player.wait(8 * ticks_per_second)
+  player
+}
+
+test "the score card lists what was served and dropped" {
+  var player = after_a_disaster()
+  player.press("lj \t")
+  for line in ["Morning 1: breakfast is over", "Served 0 of 4: nothing", ": orange, ", "ravens"] {
+    expect player.screen().contains(line)
+  }
+
+  player.press("q")
+  expect player.session.has_quit()
+}
+
+test "from the score card, r plays the same morning and n the next" {
+  (key, seed) = each(("r", 1), ("n", 2))
+  var player = after_a_disaster(), fresh = Player.new(u32(seed))
+  player.press(key)
+  expect player.state.seed == seed and player.screen() == fresh.screen()
+}
+
+test "the best verdict takes every course and no drops" {
+  expect verdict(Score { served: Course.all, dropped: [] }).contains("best")
+  expect verdict(Score { served: Course.all, dropped: [:mug] }).contains("less to haul")
+  expect verdict(Score { served: [:tea], dropped: [:pan] }).contains("any more")
+}
