@@ -56,10 +56,8 @@ pub fn Picture.line(edit self, start: Point, end: Point, color: Rgb, opacity: F6
 pub fn Picture.stamp(edit self, rows: [Str], center: Point, zoom: F64, ink: fn(u8) -> Rgb?) {
   require rows.size > 0
 
-  width = whole(F64(rows[0].size) * zoom + 0.5)
-  height = whole(F64(rows.size) * zoom + 0.5)
-  left = whole(center.x - F64(width - 1) / 2.0)
-  top = whole(center.y - F64(height - 1) / 2.0)
+  (left, width) = span(center.x, F64(rows[0].size) * zoom)
+  (top, height) = span(center.y, F64(rows.size) * zoom)
   for y in 0..height {
     row = rows[(2 * y + 1) * rows.size / (2 * height)]
     for x in 0..width {
@@ -67,6 +65,25 @@ pub fn Picture.stamp(edit self, rows: [Str], center: Point, zoom: F64, ink: fn(u
       if ink(letter) is some(color) { @plot(left + x, top + y, color) }
     }
   }
+}
+
+// Draws a shiny oval of this size in pixels. Unlike a tiny sprite, it stays round at any zoom.
+pub fn Picture.ball(edit self, center: Point, size: (F64, F64), color: Rgb) {
+  (left, width) = span(center.x, size.0)
+  (top, height) = span(center.y, size.1)
+  for y in 0..height {
+    for x in 0..width {
+      (across, down) = (F64(2 * x + 1) / F64(width) - 1.0, F64(2 * y + 1) / F64(height) - 1.0)
+      shine = 0.5 - 0.7 * (across + 0.3).hypot(down + 0.3)
+      if across.hypot(down) <= 1.0 { @plot(left + x, top + y, mix(color, 0xFFFFFF, shine)) }
+    }
+  }
+}
+
+// Returns the first pixel and the number of pixels that best cover a length around `middle`.
+fn span(middle: F64, length: F64) -> (Int, Int) {
+  count = whole(length + 0.5)
+  (whole(middle - F64(count - 1) / 2.0), count)
 }
 
 pub fn Picture.show(self, edit frame: Frame) {

@@ -37,3 +37,9 @@ test "a cell shows one pixel above another" {
   style = Style { color: :rgb(255, 0, 0), background: :rgb(0, 0, 255) }
   expect frame.runs()[0] == [tui.Run { text: "▀", style }]
 }
+
+test "a ball has round corners" {
+  var picture = blank()
+  picture.ball(Point { x: 2.0, y: 2.0 }, (4.0, 4.0), 0xFF0000)
+  expect picture.sketch() == ".##. #### #### .##."
+}

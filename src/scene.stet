@@ -6,7 +6,7 @@ import ./cot { half_length, half_width, ticks_per_second }
 import ./menu { kettle_spot, stove_spot }
 import ./partner { Move, Partner }
 import ./picture { Picture, Point, Rgb, terminal_color, whole }
-import ./sprites
+import ./sprites { Sprite }
 import ./stage { Stage }
 import ./vector { Vector, cm, zero }
 
@@ -15,7 +15,7 @@ const anchor_lift = 23.0
 const kettle_lift = 7.5
 
 // Something that stands on the floor. `lift` is the height of its sprite's middle.
-data Figure { name: Str, sprite: Str, position: Vector, lift: F64 }
+data Figure { name: Str, sprite: Sprite, position: Vector, lift: F64 }
 
 pub fn draw(edit frame: Frame, state: App) {
   if frame.columns == 0 or frame.rows == 0 { return }
@@ -43,8 +43,11 @@ pub fn draw(edit frame: Frame, state: App) {
   }
 }
 
-fn stamp(edit canvas: Picture, sprite: Str, center: Point, zoom: F64) {
-  canvas.stamp(sprite.words().list(), center, zoom, sprites.ink)
+fn stamp(edit canvas: Picture, sprite: Sprite, center: Point, zoom: F64) {
+  match sprite {
+    :pixels(rows) => canvas.stamp(rows.words().list(), center, zoom, sprites.ink)
+    :ball(width, height, color) => canvas.ball(center, (width * zoom, height * zoom), color)
+  }
 }
 
 // Everything on the floor, in the order to draw it. Items come last, so a climber never hides one.

@@ -1,12 +1,12 @@
-// The pixel art. Each letter is a color, and a space separates a sprite's rows.
+// The pixel art.
 import ./item { Kind }
 import ./picture { Rgb }
 
+// In `pixels`, each letter is a color, and a space separates the rows.
+pub type Sprite = pixels(Str) | ball(width: F64, height: F64, Rgb)
+
 pub table ink(letter: u8) -> Rgb? {
-  'o'  => 0xFF9420  // orange
-  'O'  => 0xFFC060
   'w'  => 0xFFF8EC  // white
-  'W'  => 0xE2D2B8
   'r'  => 0xE0284A  // red
   'b'  => 0x3C86F0  // blue
   'B'  => 0xA8D4FF
@@ -25,14 +25,14 @@ pub table ink(letter: u8) -> Rgb? {
   else => none
 }
 
-pub table of_item(kind: Kind) -> Str {
-  :orange => ".Oo. Oooo .oo."
-  :egg    => ".w. www wwW"
-  :mug    => "mtm. mmmm mmm."
-  :jam    => "www rrr rrr"
-  :water  => ".w.. Bbbb Bbbb bbbb"
-  :bread  => ".CCC. CcCcC ccccc"
-  :pan    => "...ggg... ..gkkkgtt ..gkkkg.. ...ggg..."
+pub table of_item(kind: Kind) -> Sprite {
+  :orange => :ball(3.5, 3.5, swatch(:orange))
+  :egg    => :ball(2.6, 3.5, swatch(:egg))
+  :mug    => :pixels("mtm. mmmm mmm.")
+  :jam    => :pixels("www rrr rrr")
+  :water  => :pixels(".w.. Bbbb Bbbb bbbb")
+  :bread  => :pixels(".CCC. CcCcC ccccc")
+  :pan    => :pixels("...ggg... ..gkkkgtt ..gkkkg.. ...ggg...")
 }
 
 // The color that stands for an item in a list.
@@ -46,16 +46,19 @@ pub table swatch(kind: Kind) -> Rgb {
   :pan    => 0x9AA2AE
 }
 
-pub const kettle = "...k.. G.GGG. .GGGGg ..GGg."
-pub const player = ".ttt. .ksk. .sss. yyyyy syYys YYYYY"
+pub const kettle: Sprite = :pixels("...k.. G.GGG. .GGGGg ..GGg.")
+pub const player: Sprite = :pixels(".ttt. .ksk. .sss. yyyyy syYys YYYYY")
 
-pub const sam_lying =
+pub const sam_lying: Sprite = :pixels(
   "......pPppPp.rrr. .pPppPpPppPpssssr ppPppPpPppPpststr ppPppPpPppPpssssr .PPPPPPPPPPP.rrr."
+)
 
-pub const sam_rising =
+pub const sam_rising: Sprite = :pixels(
   "........rrr. .......ssssr .......ststr .....ppssss. .pPppPppppP. ppPppPppPP.. .PPPPPPPP..."
+)
 
-pub const sam_sitting = "..rrr.. .rrrrr. .sksks. .sssss. pppPppp pppPppp pppPppp .PPPPP."
+pub const sam_sitting: Sprite =
+  :pixels("..rrr.. .rrrrr. .sksks. .sssss. pppPppp pppPppp pppPppp .PPPPP.")
 
-pub const anchor = "GGG G.G .G."
-pub const level_mark = ".g. ggg .g."
+pub const anchor: Sprite = :pixels("GGG G.G .G.")
+pub const level_mark: Sprite = :pixels(".g. ggg .g.")
