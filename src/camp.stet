@@ -11,6 +11,9 @@ pub const player_grams = 75_000
 pub const player_radius = 13 * cm
 pub const stride = 5 * cm
 
+// The stove is clamped to the cot. The kettle hangs from the anchor, so it doesn't tilt anything.
+pub const stove = Load { grams: 900, position: from_cm(85, 38) }
+
 pub table Direction | x: Int | y: Int {
   left              | -1     | 0
   right             | 1      | 0
@@ -23,7 +26,7 @@ const provisions: [Kind; 9] = [:orange, :orange, :orange, :egg, :mug, :jam, :wat
 // The provisions are dealt onto these places, which are in centimeters.
 const starting_places = [
   (-100, -45),
-  (-102, 0),
+  (-108, 0),
   (-98, 45),
   (-62, -52),
   (-22, -54),
@@ -70,12 +73,15 @@ pub fn Camp.with_items(take items: List<Item>, take sleeper: Partner) -> Camp {
 // Where the player would have to be for the cot to hang level.
 pub fn Camp.level_spot(self) -> Vector { cot.moment(@other_loads()).scaled(-1, player_grams) }
 
-fn Camp.other_loads(self) -> List<Load> { @items.map(thing => thing.load()) + [@partner.load()] }
+fn Camp.other_loads(self) -> List<Load> {
+  @items.map(thing => thing.load()) + [@partner.load(), stove]
+}
 
 // The weight of everything aboard, each part times `measure` of its position.
 spec fn Camp.weighted(self, measure: fn(Vector) -> Int) -> Int {
   player_grams * measure(@player)
     + partner.grams * measure(@partner.position)
+    + stove.grams * measure(stove.position)
     + @items.sum(thing => {
       if thing.state is :aboard(motion) { thing.kind.grams * measure(motion.position) } else { 0 }
     })

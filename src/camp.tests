@@ -27,10 +27,21 @@ test "the cot tilts the way that the player shuffles" {
 
 test "the player stops at the edge, and at Sam" {
   var camp = camp_with([])
+  y = camp.player.y
   for _ in 0..50 { camp.shuffle(:right) }
-  expect camp.player == from_cm(107, 0)
+  expect camp.player == Vector { x: 107 * cm, y }
   for _ in 0..50 { camp.shuffle(:left) }
-  expect camp.player == from_cm(17, 0)
+  expect camp.player == Vector { x: 7 * cm, y }
+}
+
+test "from the start, there's room to slide the mug toward Sam, and the pan any other way" (
+  seed: u32,
+  direction: Direction,
+) {
+  var camp = Camp.new(seed)
+  for _ in 0..50 { camp.shuffle(direction) }
+  kind: Kind = if direction is :left { :mug } else { :pan }
+  expect kind.slips_on(camp.balance())
 }
 
 test "Sam's first move tilts the cot" {
@@ -65,6 +76,7 @@ test "an orange that hits the pan doesn't move it" {
 fn model_balance(camp: Camp) -> (F64, F64) {
   var masses: List<(F64, Vector)> = [
     (9.0, zero),
+    (0.9, from_cm(85, 38)),
     (75.0, camp.player),
     (55.0, camp.partner.position),
   ]

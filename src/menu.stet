@@ -73,7 +73,7 @@ pub fn Course.steps(self) -> List<Step> {
 }
 
 pub const kettle_spot = Shape { center: from_cm(28, -42), radius: 10 * cm }
-pub const stove_spot = Shape { center: from_cm(85, 38), radius: 9 * cm }
+pub const stove_spot = Shape { center: camp.stove.position, radius: 9 * cm }
 
 // How near an item has to get to Sam's head, or to another item.
 const reach = 6 * cm

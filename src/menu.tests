@@ -1,7 +1,7 @@
 import random
 import ./partner { Partner }
 
-// Sam's head is at (-16, 0).
+// Sam's head is at (-26, 0).
 fn camp_with(things: [(Kind, Int, Int)]) -> Camp {
   items = things.map(((kind, x, y)) => Item.new(kind, from_cm(x, y)))
   Camp.with_items(items, Partner.new(random.new(1)))
@@ -28,13 +28,13 @@ test "jam that's just out of reach isn't served" {
 
 test "Sam takes two of the oranges that arrive, and none that are elsewhere" {
   var world =
-    camp_with([(:orange, -60, 22), (:orange, -16, 22), (:orange, 6, 0), (:orange, -16, -22)])
+    camp_with([(:orange, -70, 22), (:orange, -26, 22), (:orange, -4, 0), (:orange, -26, -22)])
   expect order_after(:fruit, edit world, 10).is_served()
   expect eaten(world) == [false, true, true, false]
 }
 
 test "the mug fills in a second and a half, and stays aboard after Sam has drunk" {
-  var pouring = camp_with([(:mug, 28, -42)]), drinking = camp_with([(:mug, -16, 23)])
+  var pouring = camp_with([(:mug, 28, -42)]), drinking = camp_with([(:mug, -26, 23)])
   expect order_after(:tea, edit pouring, 29).steps_done == 0
   var order = order_after(:tea, edit pouring, 30)
   expect order.steps_done == 1
@@ -44,7 +44,7 @@ test "the mug fills in a second and a half, and stays aboard after Sam has drunk
 }
 
 test "an empty mug, a cold pan and the wrong item count for nothing" {
-  var world = camp_with([(:mug, -16, 23), (:pan, 28, -42), (:egg, 45, -42), (:jam, 85, 38)])
+  var world = camp_with([(:mug, -26, 23), (:pan, 28, -42), (:egg, 45, -42), (:jam, 85, 38)])
   course = each(Course.tea, Course.fry_up)
   expect order_after(course, edit world, 100) == Order.new(course)
 }

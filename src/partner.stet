@@ -8,8 +8,8 @@ pub const grams = 55_000
 pub const radius = 16 * cm
 
 // Sam lies along the cot, with feet to the left. Sitting up moves Sam's weight toward the feet.
-const lying_x = -42 * cm
-const sitting_x = -68 * cm
+const lying_x = -52 * cm
+const sitting_x = -78 * cm
 
 // Rolling keeps Sam's middle between these, which leaves room for the player to counter it.
 const back_limit = -28 * cm
