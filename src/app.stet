@@ -4,6 +4,7 @@ import ./camp { Direction }
 import ./cot { ticks_per_second }
 import ./item { Kind, Motion }
 import ./menu { Step }
+import ./shape { Shape }
 
 const news_ticks = 4 * ticks_per_second
 const fall_ticks = 3 * ticks_per_second / 2
@@ -58,6 +59,8 @@ pub fn App.selected_step(self) -> Step? {
   order = @game.orders[@selected]
   if order.status(@game.world) is :open { order.next_step() } else { none }
 }
+
+pub fn App.selected_goal(self) -> Shape? { (try @selected_step()).goal.area(@game.world) }
 
 pub fn App.tick(edit self) {
   if @phase is not :playing { return }

@@ -22,7 +22,7 @@ pub fn draw(edit frame: Frame, state: App) {
 
   world = state.game.world
   camera = Stage.new(frame.columns, frame.rows, world.slope)
-  goal = if state.selected_step() is some(step) { step.goal.area(world) } else { none }
+  goal = state.selected_goal()
   seconds = F64(state.game.ticks) / F64(ticks_per_second)
   var canvas = Picture.new(frame.columns, frame.rows, point => camera.shade(point, goal, seconds))
 
@@ -41,6 +41,30 @@ pub fn draw(edit frame: Frame, state: App) {
     :playing => write_cues(edit frame, camera, state)
     :finished => {}
   }
+}
+
+// The pixels are unreadable with fewer than 256 colors, so this shows each thing as its name.
+pub fn sketch(edit frame: Frame, state: App) {
+  if frame.columns == 0 or frame.rows == 0 { return }
+
+  world = state.game.world
+  camera = Stage.new(frame.columns, frame.rows, world.slope)
+  goal = state.selected_goal()
+  for row in 0..frame.rows {
+    for column in 0..frame.columns {
+      middle = Point { x: F64(column) + 0.5, y: F64(2 * row + 1) }
+      frame.put(column, row, camera.sketch(middle, goal), Style { dim: true })
+    }
+  }
+
+  write_tag(edit frame, camera.project(kettle_spot.center, kettle_lift), "kettle")
+  write_tag(edit frame, camera.project(stove_spot.center), "stove")
+  write_tag(edit frame, camera.project(world.level_spot()), "+")
+  for figure in figures(world) {
+    write_tag(edit frame, camera.project(figure.position), figure.name)
+  }
+
+  write_cues(edit frame, camera, state)
 }
 
 fn stamp(edit canvas: Picture, sprite: Sprite, center: Point, zoom: F64) {

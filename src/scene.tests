@@ -43,3 +43,11 @@ test "the steepest tilts can be drawn, with things falling" {
 
   expect state.game.score().dropped.size > 0
 }
+
+test "without colors, everything is shown by its name" (seed: u32) {
+  var frame = Frame.new((56, 21))
+  sketch(edit frame, App.new(seed))
+  text = frame.text()
+  expect Kind.all.all(kind => text.contains(kind.name)) and not text.contains("▀")
+  expect ["you", "Sam", "kettle", "stove", ":::"].all(name => text.contains(name))
+}

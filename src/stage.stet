@@ -64,6 +64,16 @@ pub fn Stage.shade(self, point: Point, goal: Shape?, seconds: F64) -> Rgb {
   if x < cliff_edge { rock_color(x, y) } else { sky_color(x, y, seconds) }
 }
 
+// The scenery as a character, for a terminal without colors.
+pub fn Stage.sketch(self, point: Point, goal: Shape?) -> Str {
+  position = @unproject(point)
+  if not cot.contains(position) { "░" } else if is_lit(position, goal) { ":" } else { " " }
+}
+
+fn is_lit(position: Vector, goal: Shape?) -> Bool {
+  goal is some(area) and area.gap(position, 0) < 9 * cm
+}
+
 fn Stage.floor_color(self, position: Vector, goal: Shape?) -> Rgb {
   // The hem is a whole unit wide as the camera sees it, or it would be drawn with gaps.
   (_, out) = @descent()
@@ -74,7 +84,7 @@ fn Stage.floor_color(self, position: Vector, goal: Shape?) -> Rgb {
   stove_gap = menu.stove_spot.gap(position, 0)
   if stove_gap < -2 * cm { return 0xFF6A3D }
   if stove_gap < 4 * cm { return 0x4A2420 }
-  if goal is some(area) and area.gap(position, 0) < 9 * cm { return 0x7FA868 }
+  if is_lit(position, goal) { return 0x7FA868 }
 
   // The floor darkens in bands as it gets lower, so the slope reads like a contour map.
   drop = position.dot(@slope) / (100 * percent)

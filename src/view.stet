@@ -18,10 +18,13 @@ table keys_for(direction: Direction) -> [tui.Key; 2] {
 }
 
 // This runs again after every key or timer, so change the state only inside a handler.
-pub fn show(edit state: App) {
+pub fn show(edit state: App, has_colors: Bool) {
   header(state)
   ui.row(height: :fill, () => {
-    ui.canvas((edit frame) => scene.draw(edit frame, state))
+    ui.canvas((edit frame) => {
+      if has_colors { scene.draw(edit frame, state) } else { scene.sketch(edit frame, state) }
+    })
+
     sidebar.show(state)
   })
 

@@ -7,7 +7,9 @@ fn Player.new(seed: u32, size: (Int, Int) = (80, 24)) -> Player {
 }
 
 fn Player.screen(edit self) -> Text {
-  @session.render((edit provider) => with ui.View = edit provider { show(edit @state) }).text()
+  @session
+    .render((edit provider) => with ui.View = edit provider { show(edit @state, has_colors: true) })
+    .text()
 }
 
 fn Player.press(edit self, keys: Str) {
