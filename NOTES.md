@@ -11,3 +11,16 @@
 4. A course is served only by getting each of its items to where it's needed.
 5. The score lists exactly the courses that I served and the things that I dropped.
 6. Breakfast ends when there's nothing left that I could serve, and not before.
+
+## Other rules
+- Courses can be served in any order, whichever one is marked. There's no time limit.
+- A course is off the menu as soon as too few of the items that it still needs are aboard.
+- The mug fills, and the pan heats, in a second and a half. Sliding away loses none of that.
+- An item that's already sliding keeps going down to four fifths of its grip.
+- The hem stops an item that hits it at 20 cm a second or less.
+- Items glance off climbers and each other. The player steps over items, and can't shuffle into Sam. Neither climber can fall.
+- Sam gives two seconds of warning before each move, and can roll onto items or the player without moving them.
+- No course needs the water. It's 8 kg of loose ballast, and counts as dropped if it falls.
+- The stove is clamped to the cot. The kettle hangs from the bolt, so its weight doesn't tilt the cot.
+- Once breakfast is over, everything stands still, so the score can't change.
+- Quitting prints the score of the morning that's on the screen. Ctrl-C does too, and exits with 130.
