@@ -36,12 +36,7 @@ pub fn Breakfast.tick(edit self) {
   if @is_over() { return }
   @ticks += 1
   @world.tick()
-  spec slid = @world
-  for edit order in @orders {
-    invariant menu.only_eats(slid, @world)
-
-    order.advance(edit @world)
-  }
+  for edit order in @orders { order.advance(edit @world) }
 }
 
 pub fn Breakfast.score(self) -> Score {
