@@ -153,7 +153,11 @@ pub fn Order.advance(edit self, edit world: Camp) {
   claim if @steps_done != old @steps_done {
     @steps_done == old @steps_done + 1
       and (old self).next_step() is some(due)
-      and (old world.items).any(thing => due.is_met_by(thing, old world))
+      and (old world.items).any(
+        thing => thing.kind == due.kind
+          and thing.state is :aboard(_)
+          and due.is_met_by(thing, old world)
+      )
   }
 
   // Nothing is eaten for nothing.
