@@ -8,6 +8,8 @@ pub type Breakfast {
   pub readonly orders: List<Order>,
   pub readonly ticks: Size = 0,
 }
+  // There's one order for each course.
+  claim @orders.size == Course.all.size and every i, order in @orders { Int(order.course) == i }
 
 pub data Score { served: List<Course>, dropped: List<Kind> }
 
@@ -15,7 +17,15 @@ pub fn Breakfast.new(seed: u32) -> Breakfast {
   Breakfast { world: Camp.new(seed), orders: Course.all.map(course => Order.new(course)) }
 }
 
-pub fn Breakfast.is_over(self) -> Bool { @orders.all(order => order.status(@world) is not :open) }
+pub spec fn Breakfast.has_more_to_serve(self) -> Bool {
+  any order in @orders { order.can_be_served(@world.items) }
+}
+
+pub fn Breakfast.is_over(self) -> Bool {
+  claim result == not @has_more_to_serve()
+
+  @orders.all(order => order.status(@world) is not :open)
+}
 
 pub fn Breakfast.shuffle(edit self, direction: Direction) {
   claim @world.items == old @world.items and @orders == old @orders

@@ -1,5 +1,14 @@
+import random
 import ./cook
 import ./cot { ticks_per_second }
+import ./partner { Partner }
+import ./vector { from_cm }
+
+// Sam's head is at (-26, 0).
+fn game_with(things: [(Kind, Int, Int)]) -> Breakfast {
+  items = things.map(((kind, x, y)) => Item.new(kind, from_cm(x, y)))
+  Breakfast { ..Breakfast.new(1), world: Camp.with_items(items, Partner.new(random.new(1))) }
+}
 
 fn cooked(seed: u32) -> Breakfast {
   var game = Breakfast.new(seed)
@@ -48,6 +57,23 @@ test "Sam drops things if the player never counters" {
 
 test "lunging to the end of the cot throws things off" (seed: u32) {
   expect after_leaning(seed, :right, 6).score().dropped.size > 0
+}
+
+fn ingredients(course: Course) -> List<(Kind, Int, Int)> {
+  match course {
+    :fruit => [(:orange, 30, 55), (:orange, 90, -50)]
+    :tea => [(:mug, 30, 55)]
+    :toast => [(:jam, 30, 55), (:bread, 90, -50)]
+    :fry_up => [(:pan, 30, 55), (:egg, 90, -50)]
+  }
+}
+
+test "breakfast goes on for any one course, and is over if that lacks anything" {
+  var things = ingredients(each(Course.all))
+  expect not game_with(things).is_over()
+
+  things.remove(each(0..things.size))
+  expect game_with(things).is_over()
 }
 
 test "nothing changes once breakfast is over" {

@@ -127,9 +127,35 @@ pub fn Order.new(course: Course) -> Order { Order { course } }
 // Returns none once the course is served.
 pub fn Order.next_step(self) -> Step? { @course.steps().get(@steps_done) }
 
-pub fn Order.is_served(self) -> Bool { @steps_done >= @course.steps().size }
+// This and `can_be_served` spell the menu out again, so that a slip in `Course.steps` shows.
+pub spec fn Order.steps_left(self) -> Int {
+  (if @course is :toast { 1 } else { 2 }) - @steps_done
+}
+
+pub spec fn count_aboard(items: [Item], kind: Kind) -> Int {
+  items.count(thing => thing.kind == kind and thing.state is :aboard(_))
+}
+
+// Whether the course is unfinished, and all that it still needs is aboard.
+pub spec fn Order.can_be_served(self, items: [Item]) -> Bool {
+  @steps_left() > 0 and match @course {
+    :fruit => count_aboard(items, :orange) >= @steps_left()
+    :tea => count_aboard(items, :mug) > 0
+    :toast => count_aboard(items, :jam) > 0 and count_aboard(items, :bread) > 0
+    :fry_up => count_aboard(items, :pan) > 0 and count_aboard(items, :egg) > 0
+  }
+}
+
+pub fn Order.is_served(self) -> Bool {
+  claim result == (@steps_left() <= 0)
+
+  @steps_done >= @course.steps().size
+}
 
 pub fn Order.status(self, world: Camp) -> Status {
+  claim (result is :served) == (@steps_left() <= 0)
+  claim (result is :open) == @can_be_served(world.items)
+
   if @is_served() { return :served }
 
   steps = @course.steps()
