@@ -70,6 +70,8 @@ pub fn Camp.with_items(take items: List<Item>, take sleeper: Partner) -> Camp {
   camp
 }
 
+pub fn Camp.player_shape(self) -> Shape { Shape { center: @player, radius: player_radius } }
+
 // Where the player would have to be for the cot to hang level.
 pub fn Camp.level_spot(self) -> Vector { cot.moment(@other_loads()).scaled(-1, player_grams) }
 
@@ -102,6 +104,9 @@ pub fn Camp.balance(self) -> Vector {
 // Moves the player one stride, unless that's into Sam. The player steps over items.
 pub fn Camp.shuffle(edit self, direction: Direction) {
   claim @items == old @items and @slope == old @slope
+  claim if @partner.shape().overlaps(@player, player_radius) {
+    @partner.shape().overlaps(old @player, player_radius)
+  }
 
   offset = Vector { x: direction.x * stride, y: direction.y * stride }
   next = cot.confine(@player.plus(offset), player_radius)
@@ -115,17 +120,57 @@ pub spec fn is_fair_slide(before: Item, after: Item, slope: Vector) -> Bool {
   after.kind == before.kind and after.state is not :eaten
 }
 
+spec fn collide(one: Item, other: Item) -> Bool {
+  other.shape() is some(outline) and one.overlaps(outline)
+}
+
+proof fn collisions_are_mutual(one: Item, other: Item) {
+  claim collide(one, other) == collide(other, one)
+}
+
+// Whether any two items that were apart still are.
+spec fn stay_apart(before: [Item], after: [Item]) -> Bool {
+  after.size == before.size and every i in 0..after.size {
+    every j in 0..after.size {
+      if i != j and collide(after[i], after[j]) { collide(before[i], before[j]) }
+    }
+  }
+}
+
 pub fn Camp.tick(edit self) {
   claim cot.approaches(old @slope.x, @slope.x, (old self).balance().x)
   claim cot.approaches(old @slope.y, @slope.y, (old self).balance().y)
   claim @items.size == old @items.size
   claim every i in 0..@items.size { is_fair_slide((old @items)[i], @items[i], @slope) }
 
+  // No item slides into a climber, though a climber may have moved onto it.
+  claim every i, thing in @items {
+    every climber in [@player_shape(), @partner.shape()] {
+      if thing.overlaps(climber) { (old @items)[i].overlaps(climber) }
+    }
+  }
+
+  // Nor does it slide into another item.
+  claim stay_apart(old @items, @items)
+
   @slope = cot.swing(@slope, @balance())
   @partner.tick()
   for index in 0..@items.size {
+    invariant stay_apart(old @items, @items)
+
+    spec before = @items[index]
     obstacles = @obstacles_for(index)
     @items[index].slide(@slope, obstacles)
+    prove every i, other in @items {
+      if i != index and collide(@items[index], other) { collide(before, other) }
+    }
+
+    prove every i, other in @items {
+      if i != index and collide(other, @items[index]) { collide(other, before) }
+    } by {
+      collisions_are_mutual(other, @items[index])
+      collisions_are_mutual(other, before)
+    }
   }
 }
 
@@ -136,7 +181,12 @@ pub fn Camp.eat(edit self, index: Size) {
 }
 
 fn Camp.obstacles_for(self, index: Size) -> List<Shape> {
-  var obstacles: List<Shape> = [Shape { center: @player, radius: player_radius }, @partner.shape()]
+  claim result.has(@player_shape()) and result.has(@partner.shape())
+  claim every i, other in @items {
+    if i != index and other.shape() is some(outline) { result.has(outline) }
+  }
+
+  var obstacles: List<Shape> = [@player_shape(), @partner.shape()]
   for other_index, other in @items {
     if other_index != index and other.shape() is some(outline) { obstacles.push(outline) }
   }

@@ -72,6 +72,32 @@ test "an orange that hits the pan doesn't move it" {
   expect camp.items[1] == pan
 }
 
+test "an orange stops against Sam's side" {
+  var camp = camp_with([Item.new(:orange, from_cm(-52, -40))])
+  for _ in 0..4 { camp.shuffle(:outward) }
+  camp.wait(5)
+  expect camp.items[0].position() is some(position) and -23 * cm < position.y <= -22 * cm
+}
+
+test "an orange comes up against the player" {
+  var camp = camp_with([Item.new(:orange, from_cm(20, 0))])
+  camp.player = from_cm(60, 0)
+  camp.wait(5)
+
+  // The stove's weight draws it a little to the side.
+  offset = (camp.items[0].position() else panic("it fell")).minus(camp.player)
+  expect offset.x < 0 and 19 * cm <= offset.length() < 20 * cm
+}
+
+test "the player steps over an item without moving it" {
+  pan = Item.new(:pan, from_cm(62, 0))
+  var camp = camp_with([pan])
+  start = camp.player
+  for _ in 0..5 { camp.shuffle(:right) }
+  camp.wait(2)
+  expect camp.player == start.plus(from_cm(25, 0)) and camp.items == [pan]
+}
+
 // Worked out in floats and meters, from the center of mass of a body that hangs from a point.
 fn model_balance(camp: Camp) -> (F64, F64) {
   var masses: List<(F64, Vector)> = [

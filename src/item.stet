@@ -44,6 +44,10 @@ pub fn Item.position(self) -> Vector? {
 
 pub fn Item.shape(self) -> Shape? { Shape { center: try @position(), radius: @kind.radius } }
 
+pub spec fn Item.overlaps(self, outline: Shape) -> Bool {
+  @state is :aboard(motion) and outline.overlaps(motion.position, @kind.radius)
+}
+
 pub fn Item.load(self) -> Load {
   :aboard(motion) = @state else return Load { grams: 0, position: zero }
   Load { grams: @kind.grams, position: motion.position }
@@ -74,6 +78,9 @@ pub fn Item.slide(edit self, slope: Vector, obstacles: [Shape]) {
   claim (@state is :eaten) == (old @state is :eaten)
   claim if old @state is not :aboard(_) { self == old self }
   claim if (old self).is_at_rest() and not overcomes(slope, @kind.grip) { self == old self }
+  claim every obstacle in obstacles {
+    if @overlaps(obstacle) { (old self).overlaps(obstacle) }
+  }
 
   :aboard(motion) = @state else return
   if @is_at_rest() and not @kind.slips_on(slope) { return }

@@ -10,14 +10,27 @@ fn Shape.offset_of(self, point: Vector) -> Vector {
   Vector { x: offset.x - offset.x.clamp(-@half_length, @half_length), y: offset.y }
 }
 
+// Whether a circle covers any of the shape. Just touching it doesn't count.
+pub spec fn Shape.overlaps(self, center: Vector, radius: Int) -> Bool {
+  opaque
+
+  along = max((center.x - @center.x).abs() - @half_length, 0)
+  across = center.y - @center.y
+  along * along + across * across < (@radius + radius) * (@radius + radius)
+}
+
 // The space between the shape and a circle, which is negative if they overlap.
 pub fn Shape.gap(self, center: Vector, radius: Size) -> Int {
+  claim (result < 0) == @overlaps(center, radius)
+
   @offset_of(center).length() - @radius - radius
 }
 
 // Whether the shape is in the way of a circle's move. A climber can shuffle or roll onto an item,
 // so an overlap only blocks a move that deepens it.
 pub fn Shape.blocks(self, start: Vector, end: Vector, radius: Size) -> Bool {
+  claim if not @overlaps(start, radius) { result == @overlaps(end, radius) }
+
   @gap(end, radius) < min(0, @gap(start, radius))
 }
 
