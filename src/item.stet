@@ -112,6 +112,11 @@ fn accelerate(kind: Kind, velocity: Vector, slope: Vector) -> Vector {
 fn travel(start: Vector, velocity: Vector, radius: Size) -> State {
   claim result is :lost or (result is :aboard(motion) and cot.contains(motion.position))
 
+  // It falls just when it reaches past an open side at more than the hem's speed.
+  claim (result is :lost)
+    == (((start.x + velocity.x).abs() + radius > cot.half_length and velocity.x.abs() > hem_speed)
+      or (start.y + velocity.y + radius > cot.half_width and velocity.y > hem_speed))
+
   wanted = start.plus(velocity)
   position = cot.confine(wanted, radius)
   jumps_end = wanted.x != position.x and velocity.x.abs() > hem_speed

@@ -37,6 +37,34 @@ test "a sliding item keeps going on a slope that wouldn't start it, and stops on
   expect after_sliding(started, zero, 1).is_at_rest()
 }
 
+test "a sliding item keeps going just above four fifths of its grip, and stops at that" {
+  kind = each(Kind.all)
+
+  // Each of these is five units long.
+  (x, y) = each((5, 0), (-5, 0), (0, 5), (0, -5), (3, 4), (-4, -3))
+  at_grip = Vector { x, y }.scaled(kind.grip, 5)
+  started = after_sliding(Item.new(kind, zero), at_grip.scaled(11, 10), 1)
+  expect after_sliding(started, at_grip.scaled(80, 100), 5).is_at_rest()
+  expect after_sliding(started, at_grip.scaled(82, 100), 10).state is :aboard(motion)
+    and motion.velocity.dot(at_grip) > 0
+}
+
+test "an item that has stopped needs its whole grip to start again" {
+  kind = each(Kind.all)
+  started = after_sliding(Item.new(kind, zero), Vector { x: kind.grip + percent, y: 0 }, 1)
+  stopped = after_sliding(started, zero, 1)
+  expect stopped.position() != zero
+  expect after_sliding(stopped, Vector { x: kind.grip, y: 0 }, 1) == stopped
+}
+
+test "the hem stops an item at 20 cm a second, and no faster" {
+  (x, y) = each((1, 0), (-1, 0), (0, 1))
+  at_hem = from_cm(114 * x, 64 * y)
+  limit = from_cm(20 * x, 20 * y).scaled(1, ticks_per_second)
+  expect travel(at_hem, limit, 6 * cm) == :aboard(Motion { position: at_hem })
+  expect travel(at_hem, limit.plus(Vector { x, y }), 6 * cm) is :lost
+}
+
 test "the hem stops a slow orange, and a fast one jumps it" {
   (x, y) = each((1, 0), (-1, 0), (0, 1))
   orange = Item.new(:orange, zero)
