@@ -1,4 +1,6 @@
 // The courses, and where each item is needed.
+part menu_spec
+
 import ./camp { Camp }
 import ./cot { ticks_per_second }
 import ./item { Item, Kind }
@@ -98,6 +100,8 @@ fn find_aboard(world: Camp, kind: Kind) -> Size? {
 
 // Whether this item is of the kind that the step needs, and is at its goal.
 pub fn Step.is_met_by(self, thing: Item, world: Camp) -> Bool {
+  claim result == (thing.kind == @kind and is_at(thing, @goal, world))
+
   thing.kind == @kind
     and thing.position() is some(position)
     and @goal.area(world) is some(area)
@@ -127,25 +131,6 @@ pub fn Order.new(course: Course) -> Order { Order { course } }
 // Returns none once the course is served.
 pub fn Order.next_step(self) -> Step? { @course.steps().get(@steps_done) }
 
-// This and `can_be_served` spell the menu out again, so that a slip in `Course.steps` shows.
-pub spec fn Order.steps_left(self) -> Int {
-  (if @course is :toast { 1 } else { 2 }) - @steps_done
-}
-
-pub spec fn count_aboard(items: [Item], kind: Kind) -> Int {
-  items.count(thing => thing.kind == kind and thing.state is :aboard(_))
-}
-
-// Whether the course is unfinished, and all that it still needs is aboard.
-pub spec fn Order.can_be_served(self, items: [Item]) -> Bool {
-  @steps_left() > 0 and match @course {
-    :fruit => count_aboard(items, :orange) >= @steps_left()
-    :tea => count_aboard(items, :mug) > 0
-    :toast => count_aboard(items, :jam) > 0 and count_aboard(items, :bread) > 0
-    :fry_up => count_aboard(items, :pan) > 0 and count_aboard(items, :egg) > 0
-  }
-}
-
 pub fn Order.is_served(self) -> Bool {
   claim result == (@steps_left() <= 0)
 
@@ -174,6 +159,7 @@ pub spec fn only_eats(before: Camp, after: Camp) -> Bool {
 // Gives the course one tick's credit if its next item is in place.
 pub fn Order.advance(edit self, edit world: Camp) {
   claim @course == old @course and only_eats(old world, world)
+  claim is_fair_credit(old self, self, old world)
 
   // Steps are done one at a time, and each only with its item at its goal.
   claim if @steps_done != old @steps_done {

@@ -43,6 +43,33 @@ test "the mug fills in a second and a half, and stays aboard after Sam has drunk
   expect order.is_served() and drinking.items[0].state is :aboard(_)
 }
 
+test "filling and heating take a second and a half in all, in one visit or two" {
+  (course, kind, x, y) = each((Course.tea, Kind.mug, 28, -42), (Course.fry_up, Kind.pan, 85, 38))
+  var there = camp_with([(kind, x, y), (:egg, -100, 50)])
+  var away = camp_with([(kind, 60, 0), (:egg, -100, 50)])
+  first_visit = each(0, 1, 29)
+  var order = order_after(course, edit there, first_visit)
+  for _ in 0..100 { order.advance(edit away) }
+  for _ in first_visit..30 {
+    expect order.steps_done == 0
+    order.advance(edit there)
+  }
+
+  expect order == Order { course, steps_done: 1 }
+}
+
+test "each goal is met from just so far away" {
+  (course, steps_done, kind, x, y) = each(
+    (Course.fruit, 0, Kind.orange, 2, 0),
+    (Course.tea, 0, Kind.mug, 45, -42),
+    (Course.tea, 1, Kind.mug, 3, 0),
+    (Course.fry_up, 0, Kind.pan, 105, 38),
+  )
+  step = course.steps()[steps_done]
+  expect step.is_met_by(Item.new(kind, from_cm(x, y)), camp_with([]))
+  expect not step.is_met_by(Item.new(kind, from_cm(x + 1, y)), camp_with([]))
+}
+
 test "an empty mug, a cold pan and the wrong item count for nothing" {
   var world = camp_with([(:mug, -26, 23), (:pan, 28, -42), (:egg, 45, -42), (:jam, 85, 38)])
   course = each(Course.tea, Course.fry_up)

@@ -45,6 +45,11 @@ pub fn Partner.shape(self) -> Shape {
 }
 
 pub fn Partner.head(self) -> Shape {
+  // It's the right-hand end of the body, however Sam lies or sits.
+  spec body = @shape()
+  claim result.center.x == body.center.x + body.half_length and result.center.y == body.center.y
+  claim result.radius == body.radius and result.half_length == 0
+
   Shape { center: Vector { x: @position.x + @shape().half_length, y: @position.y }, radius }
 }
 

@@ -1,0 +1,77 @@
+// The menu as README.md gives it, for claims. It's spelled out again here, without `Course.steps`
+// or `Goal.area`, so that a slip in those breaks a proof.
+part of menu
+
+pub spec fn Order.steps_left(self) -> Int {
+  (if @course is :toast { 1 } else { 2 }) - @steps_done
+}
+
+pub spec fn count_aboard(items: [Item], kind: Kind) -> Int {
+  items.count(thing => thing.kind == kind and thing.state is :aboard(_))
+}
+
+// Whether the course is unfinished, and all that it still needs is aboard.
+pub spec fn Order.can_be_served(self, items: [Item]) -> Bool {
+  @steps_left() > 0 and match @course {
+    :fruit => count_aboard(items, :orange) >= @steps_left()
+    :tea => count_aboard(items, :mug) > 0
+    :toast => count_aboard(items, :jam) > 0 and count_aboard(items, :bread) > 0
+    :fry_up => count_aboard(items, :pan) > 0 and count_aboard(items, :egg) > 0
+  }
+}
+
+// Whether the item is aboard, and no more than this many whole micrometers from the outline.
+spec fn is_within(thing: Item, distance: Int, outline: Shape) -> Bool {
+  thing.state is :aboard(motion)
+    and outline.overlaps(motion.position, thing.kind.radius + distance + 1)
+}
+
+spec fn is_at(thing: Item, goal: Goal, world: Camp) -> Bool {
+  match goal {
+    :sam => is_within(thing, 6 * cm, world.partner.head())
+    :kettle => is_within(thing, 0, kettle_spot)
+    :stove => is_within(thing, 0, stove_spot)
+    :beside(kind) => {
+      index = world.items.find_where(other => other.kind == kind and other.state is :aboard(_))
+      index is some(i)
+        and world.items[i].shape() is some(outline)
+        and is_within(thing, 6 * cm, outline)
+    }
+  }
+}
+
+spec fn has_reached(kind: Kind, goal: Goal, world: Camp) -> Bool {
+  any thing in world.items { thing.kind == kind and is_at(thing, goal, world) }
+}
+
+// Whether the item that the course needs next is where it's needed.
+pub spec fn Order.is_in_place(self, world: Camp) -> Bool {
+  match (@course, @steps_done) {
+    (:fruit, 0 | 1) => has_reached(:orange, :sam, world)
+    (:tea, 0) => has_reached(:mug, :kettle, world)
+    (:tea, 1) => has_reached(:mug, :sam, world)
+    (:toast, 0) => has_reached(:jam, :beside(:bread), world)
+    (:fry_up, 0) => has_reached(:pan, :stove, world)
+    (:fry_up, 1) => has_reached(:egg, :beside(:pan), world)
+    else => false
+  }
+}
+
+// The mug fills, and the pan heats, in a second and a half. Any other step is done at a touch.
+spec fn Order.ticks_needed(self) -> Int {
+  if @course is :tea | :fry_up and @steps_done == 0 { 3 * ticks_per_second / 2 } else { 1 }
+}
+
+// What a tick in this world has to do to an order. Time away from the goal takes nothing back.
+pub spec fn is_fair_credit(before: Order, after: Order, world: Camp) -> Bool {
+  if not (before.can_be_served(world.items) and before.is_in_place(world)) {
+    return after == before
+  }
+
+  after.course == before.course
+    and if before.ticks_at_goal + 1 < before.ticks_needed() {
+      after.steps_done == before.steps_done and after.ticks_at_goal == before.ticks_at_goal + 1
+    } else {
+      after.steps_done == before.steps_done + 1 and after.ticks_at_goal == 0
+    }
+}
