@@ -30,6 +30,12 @@ pub type Partner {
   pub readonly activity: Activity,
   rng: random.Rng,
 }
+  claim is_in_range(@position)
+  claim if @plan() is some(coming) { is_in_range(coming.destination) }
+
+spec fn is_in_range(position: Vector) -> Bool {
+  sitting_x <= position.x <= lying_x and back_limit <= position.y <= front_limit
+}
 
 pub fn Partner.new(take rng: random.Rng) -> Partner {
   Partner { position: Vector { x: lying_x, y: 0 }, activity: :resting(first_rest_ticks), rng }
@@ -41,6 +47,10 @@ pub fn Partner.load(self) -> Load { Load { grams, position: @position } }
 
 // The feet stay where they are, so the body shortens to a circle as Sam sits up.
 pub fn Partner.shape(self) -> Shape {
+  // No part of Sam is ever over the edge.
+  claim result.center.x.abs() + result.half_length + result.radius <= cot.half_length
+  claim result.center.y.abs() + result.radius <= cot.half_width
+
   Shape { center: @position, radius, half_length: @position.x - sitting_x }
 }
 
@@ -72,6 +82,8 @@ pub fn Partner.tick(edit self) {
 }
 
 fn Partner.move_toward(edit self, destination: Vector) {
+  proved require is_in_range(destination)
+
   @position = destination.plus(@position.minus(destination).shortened(speed))
   if @position == destination { @activity = :resting(@rng.between(4, 9) * ticks_per_second) }
 }

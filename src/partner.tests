@@ -12,6 +12,21 @@ test "Sam stays on the cot, and never moves without two seconds of warning" (see
   }
 }
 
+test "each warning lasts two seconds, and is for the move that follows" (seed: u32) {
+  var sam = Partner.new(random.new(seed))
+  for _ in 0..10 {
+    while sam.plan() is none { sam.tick() }
+    (start, plan) = (sam.position, sam.plan())
+    for _ in 0..2 * ticks_per_second { sam.tick() }
+    expect sam.position == start
+
+    sam.tick()
+    expect sam.position != start
+    while sam.plan() == plan { sam.tick() }
+    expect sam.plan() is none and sam.position == plan?.destination
+  }
+}
+
 test "Sam makes every kind of move, and each goes the way that it says" {
   var sam = Partner.new(random.new(1)), seen = Set<Move>()
   for _ in 0..300 * ticks_per_second {

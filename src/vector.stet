@@ -29,6 +29,8 @@ pub fn Vector.scaled(self, numerator: Int, denominator: Int) -> Vector {
 
 // Keeps the direction and takes `amount` off the length, as far as zero.
 pub fn Vector.shortened(self, amount: Size) -> Vector {
+  claim min(@x, 0) <= result.x <= max(@x, 0) and min(@y, 0) <= result.y <= max(@y, 0)
+
   length = @length()
   if length <= amount { zero } else { @scaled(length - amount, length) }
 }
