@@ -175,6 +175,25 @@ pub fn Order.advance(edit self, edit world: Camp) {
   // Nothing is eaten for nothing.
   claim if @steps_done == old @steps_done { world.items == old world.items }
 
+  // A step uses up its own food and no other.
+  claim every kind: Kind {
+    count_aboard(world.items, kind) + @portions(kind)
+      == count_aboard(old world.items, kind) + (old self).portions(kind)
+  }
+
+  // Sam eats an orange that has arrived, and not one of the others.
+  claim every i, before in old world.items {
+    if world.items[i] != before {
+      @course.calls_for(before.kind)
+        and (before.kind is not :orange or is_at(before, :sam, old world))
+    }
+  }
+
+  // Doing a step never spoils the rest of the course.
+  claim if (old self).can_be_served(old world.items) {
+    @steps_left() == 0 or @can_be_served(world.items)
+  }
+
   if @status(world) is not :open { return }
   step = @next_step() else panic("an open course has a step left")
   index = world.items.find_where(thing => step.is_met_by(thing, world)) else return

@@ -75,3 +75,21 @@ pub spec fn is_fair_credit(before: Order, after: Order, world: Camp) -> Bool {
       after.steps_done == before.steps_done + 1 and after.ticks_at_goal == 0
     }
 }
+
+pub spec fn Course.calls_for(self, kind: Kind) -> Bool {
+  match self {
+    :fruit => kind is :orange
+    :tea => kind is :mug
+    :toast => kind is :jam | :bread
+    :fry_up => kind is :pan | :egg
+  }
+}
+
+// How many of this kind have been eaten for the steps that are done.
+pub spec fn Order.portions(self, kind: Kind) -> Int {
+  match (@course, kind) {
+    (:fruit, :orange) | (:toast, :jam | :bread) => @steps_done
+    (:fry_up, :egg) => max(@steps_done - 1, 0)
+    else => 0
+  }
+}
