@@ -2,6 +2,7 @@
 import ./camp { Camp, Direction }
 import ./item { Item, Kind }
 import ./menu { Course, Order }
+import ./cot
 
 pub type Breakfast {
   pub readonly world: Camp,
@@ -43,10 +44,35 @@ pub fn Breakfast.tick(edit self) {
     }
   }
 
+  // The cot swings toward its balance until breakfast is over, and then everything stands still.
+  spec is_on = (old self).has_more_to_serve()
+  claim if is_on {
+    cot.approaches(old @world.slope.x, @world.slope.x, (old @world).balance().x)
+      and cot.approaches(old @world.slope.y, @world.slope.y, (old @world).balance().y)
+  } else {
+    identical(self, old self)
+  }
+
+  // Things move by one tick of the camp, and then each order is credited once for where they are.
+  spec moved = (old @world).after_tick()
+  claim if is_on { menu.only_eats(moved, @world) }
+  claim if is_on {
+    every i, order in @orders { menu.is_fair_credit((old @orders)[i], order, moved) }
+  }
+
   if @is_over() { return }
   @ticks += 1
   @world.tick()
-  for edit order in @orders { order.advance(edit @world) }
+  for index in 0..@orders.size {
+    invariant @orders.size == old @orders.size and menu.only_eats(moved, @world)
+    invariant every i in 0..index { menu.is_fair_credit((old @orders)[i], @orders[i], moved) }
+    invariant every i in index..@orders.size {
+      @orders[i] == (old @orders)[i] and @orders[i].course.is_alike_in(moved, @world)
+    }
+
+    proof menu.other_items_do_not_matter(@orders[index], moved, @world)
+    @orders[index].advance(edit @world)
+  }
 }
 
 pub fn Breakfast.score(self) -> Score {

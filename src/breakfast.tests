@@ -76,6 +76,27 @@ test "breakfast goes on for any one course, and is over if that lacks anything" 
   expect game_with(things).is_over()
 }
 
+test "all four courses can make progress in the same tick" {
+  var game = game_with([
+    (:orange, -26, 22),
+    (:orange, -26, -22),
+    (:mug, 28, -42),
+    (:jam, -100, 50),
+    (:bread, -80, 50),
+    (:pan, 85, 38),
+    (:egg, 85, 55),
+  ])
+  game.tick()
+  progress = game.orders.map(order => (order.steps_done, order.ticks_at_goal))
+  expect progress == [(1, 0), (0, 1), (1, 0), (0, 1)]
+
+  for _ in 1..30 { game.tick() }
+  expect game.score().served == [Course.fruit, :toast]
+  game.tick()
+  expect game.score() == Score { served: [:fruit, :toast, :fry_up], dropped: [] }
+  expect not game.is_over()
+}
+
 test "nothing changes once breakfast is over" {
   finished = cooked(3)
   var game = copy finished

@@ -174,6 +174,12 @@ pub fn Camp.tick(edit self) {
   }
 }
 
+pub spec fn Camp.after_tick(self) -> Camp {
+  var next = self
+  next.tick()
+  next
+}
+
 pub fn Camp.eat(edit self, index: Size) {
   require index < @items.size
 

@@ -147,9 +147,11 @@ pub fn Order.status(self, world: Camp) -> Status {
   if Kind.all.all(kind => has_enough(world, steps[@steps_done..], kind)) { :open } else { :spoiled }
 }
 
-// Whether the slope and the items are the same, except that some food aboard may have been eaten.
+// Whether the camp is the same, except that some food aboard may have been eaten.
 pub spec fn only_eats(before: Camp, after: Camp) -> Bool {
   after.slope == before.slope
+    and after.player == before.player
+    and identical(after.partner, before.partner)
     and camp.keeps_account(before.items, after.items)
     and every i, thing in after.items {
       thing == before.items[i] or (thing.kind.is_food and thing.state is :eaten)

@@ -93,3 +93,18 @@ pub spec fn Order.portions(self, kind: Kind) -> Int {
     else => 0
   }
 }
+
+// Whether two camps differ only in items that this course has no use for.
+pub spec fn Course.is_alike_in(self, one: Camp, other: Camp) -> Bool {
+  identical(one.partner, other.partner)
+    and one.items.size == other.items.size
+    and every i, thing in one.items {
+      thing.kind == other.items[i].kind and (thing == other.items[i] or not @calls_for(thing.kind))
+    }
+}
+
+pub proof fn other_items_do_not_matter(order: Order, one: Camp, other: Camp) {
+  require order.course.is_alike_in(one, other)
+  claim order.can_be_served(one.items) == order.can_be_served(other.items)
+  claim order.is_in_place(one) == order.is_in_place(other)
+}
