@@ -12,6 +12,34 @@ pub type Breakfast {
   // There's one order for each course.
   claim @orders.size == Course.all.size and every i, order in @orders { Int(order.course) == i }
 
+  claim every method { camp.keeps_account(old @world.items, @world.items) }
+
+  // Once breakfast is over, everything stands still.
+  claim every method { (old self).has_more_to_serve() or identical(self, old self) }
+
+  // No step is undone, and a course that's off the menu stays so.
+  claim every method {
+    every i, before in old @orders {
+      @orders[i].steps_done >= before.steps_done
+        and (@orders[i].is_spoiled(@world.items) or not before.is_spoiled(old @world.items))
+    }
+  }
+
+  // Only a fall takes a course off the menu.
+  claim every method {
+    every i, before in old @orders {
+      if @orders[i].is_spoiled(@world.items) and not before.is_spoiled(old @world.items) {
+        has_fall(old @world.items, @world.items)
+      }
+    }
+  }
+
+spec fn has_fall(before: [Item], after: [Item]) -> Bool {
+  any i, thing in before {
+    thing.state is :aboard(_) and after.get(i)?.state is some(:lost)
+  }
+}
+
 pub data Score { served: List<Course>, dropped: List<Kind> }
 
 pub fn Breakfast.new(seed: u32) -> Breakfast {
@@ -35,8 +63,6 @@ pub fn Breakfast.shuffle(edit self, direction: Direction) {
 }
 
 pub fn Breakfast.tick(edit self) {
-  claim camp.keeps_account(old @world.items, @world.items)
-
   // An item at rest neither moves nor falls while its grip holds, though it may be eaten.
   claim every i, before in old @world.items {
     if before.is_at_rest() and not item.overcomes(@world.slope, before.kind.grip) {
@@ -44,13 +70,11 @@ pub fn Breakfast.tick(edit self) {
     }
   }
 
-  // The cot swings toward its balance until breakfast is over, and then everything stands still.
+  // The cot swings toward its balance for as long as breakfast is on.
   spec is_on = (old self).has_more_to_serve()
   claim if is_on {
     cot.approaches(old @world.slope.x, @world.slope.x, (old @world).balance().x)
       and cot.approaches(old @world.slope.y, @world.slope.y, (old @world).balance().y)
-  } else {
-    identical(self, old self)
   }
 
   // Things move by one tick of the camp, and then each order is credited once for where they are.
@@ -63,15 +87,36 @@ pub fn Breakfast.tick(edit self) {
   if @is_over() { return }
   @ticks += 1
   @world.tick()
+  prove every order in @orders {
+    if order.is_spoiled(moved.items) != order.is_spoiled(old @world.items) {
+      order.is_spoiled(moved.items) and has_fall(old @world.items, moved.items)
+    }
+  } by {
+    menu.more_items_never_hurt(order, old @world.items, moved.items)
+    menu.more_items_never_hurt(order, moved.items, old @world.items)
+  }
+
   for index in 0..@orders.size {
     invariant @orders.size == old @orders.size and menu.only_eats(moved, @world)
     invariant every i in 0..index { menu.is_fair_credit((old @orders)[i], @orders[i], moved) }
+    invariant every i, order in @orders {
+      order.is_spoiled(@world.items) == (old @orders)[i].is_spoiled(moved.items)
+    }
+
     invariant every i in index..@orders.size {
       @orders[i] == (old @orders)[i] and @orders[i].course.is_alike_in(moved, @world)
     }
 
     proof menu.other_items_do_not_matter(@orders[index], moved, @world)
+    spec before = @world
     @orders[index].advance(edit @world)
+    prove every i, order in @orders {
+      if i != index {
+        order.is_spoiled(@world.items) == order.is_spoiled(before.items)
+      }
+    } by {
+      menu.other_items_do_not_matter(order, before, @world)
+    }
   }
 }
 

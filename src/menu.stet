@@ -192,9 +192,7 @@ pub fn Order.advance(edit self, edit world: Camp) {
   }
 
   // Doing a step never spoils the rest of the course.
-  claim if (old self).can_be_served(old world.items) {
-    @steps_left() == 0 or @can_be_served(world.items)
-  }
+  claim @is_spoiled(world.items) == (old self).is_spoiled(old world.items)
 
   if @status(world) is not :open { return }
   step = @next_step() else panic("an open course has a step left")

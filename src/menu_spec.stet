@@ -20,6 +20,10 @@ pub spec fn Order.can_be_served(self, items: [Item]) -> Bool {
   }
 }
 
+pub spec fn Order.is_spoiled(self, items: [Item]) -> Bool {
+  @steps_left() > 0 and not @can_be_served(items)
+}
+
 // Whether the item is aboard, and no more than this many whole micrometers from the outline.
 spec fn is_within(thing: Item, distance: Int, outline: Shape) -> Bool {
   thing.state is :aboard(motion)
@@ -104,7 +108,19 @@ pub spec fn Course.is_alike_in(self, one: Camp, other: Camp) -> Bool {
 }
 
 pub proof fn other_items_do_not_matter(order: Order, one: Camp, other: Camp) {
-  require order.course.is_alike_in(one, other)
-  claim order.can_be_served(one.items) == order.can_be_served(other.items)
-  claim order.is_in_place(one) == order.is_in_place(other)
+  claim if order.course.is_alike_in(one, other) {
+    order.can_be_served(one.items) == order.can_be_served(other.items)
+      and order.is_in_place(one) == order.is_in_place(other)
+  }
+}
+
+// Whether all that's aboard in `fewer` is aboard in `more` too.
+pub spec fn has_all_aboard(more: [Item], fewer: [Item]) -> Bool {
+  more.size == fewer.size and every i, thing in fewer {
+    thing.kind == more[i].kind and (thing.state is not :aboard(_) or more[i].state is :aboard(_))
+  }
+}
+
+pub proof fn more_items_never_hurt(order: Order, more: [Item], fewer: [Item]) {
+  claim if has_all_aboard(more, fewer) and order.can_be_served(fewer) { order.can_be_served(more) }
 }
