@@ -24,6 +24,15 @@ pub type App {
   pub readonly news: News? = none,
   pub readonly falls: List<Fall> = [],
 }
+  // The score card never comes while there's something left to serve.
+  claim if @phase is :finished { not @game.has_more_to_serve() }
+
+  // Only a tick tilts the cot, moves an item or advances a course.
+  claim every pub method except [tick] {
+    @game.world.slope == old @game.world.slope
+      and @game.world.items == old @game.world.items
+      and @game.orders == old @game.orders
+  }
 
 pub fn App.new(seed: u32) -> App { App { seed, game: Breakfast.new(seed) } }
 
@@ -63,6 +72,13 @@ pub fn App.selected_step(self) -> Step? {
 pub fn App.selected_goal(self) -> Shape? { (try @selected_step()).goal.area(@game.world) }
 
 pub fn App.tick(edit self) {
+  // In play, this is exactly one tick of the game, so all that's claimed of that holds here too.
+  claim if old @phase is :playing {
+    identical(@game, (old @game).after_tick())
+  } else {
+    identical(self, old self)
+  }
+
   if @phase is not :playing { return }
 
   for edit fall in @falls { fall.age += 1 }

@@ -51,3 +51,26 @@ test "the selection stays on an open course, and the score follows the last one"
   app.wait(fall_ticks)
   expect app.phase is :finished
 }
+
+test "play goes on with three courses off the menu, until the fourth is too" {
+  var longest_with_one_left = 0
+  for seed in 0..8 {
+    var app = App.new(u32(seed)), ticks_with_one_left = 0
+    for direction in [Direction.right, :outward, :left, :inward, :right] {
+      for _ in 0..6 * ticks_per_second {
+        app.shuffle(direction)
+        app.tick()
+        statuses = app.game.orders.map(order => order.status(app.game.world))
+        if statuses.has(:open) and statuses.count(status => status is :spoiled) == 3 {
+          expect app.phase is :playing
+          ticks_with_one_left += 1
+        }
+      }
+    }
+
+    longest_with_one_left = max(longest_with_one_left, ticks_with_one_left)
+  }
+
+  // The score card would have had time to come up.
+  expect longest_with_one_left > news_ticks
+}

@@ -43,7 +43,19 @@ spec fn has_fall(before: [Item], after: [Item]) -> Bool {
 pub data Score { served: List<Course>, dropped: List<Kind> }
 
 pub fn Breakfast.new(seed: u32) -> Breakfast {
-  Breakfast { world: Camp.new(seed), orders: Course.all.map(course => Order.new(course)) }
+  claim every thing in result.world.items { thing.is_at_rest() }
+  claim every order in result.orders {
+    order.steps_done == 0 and order.ticks_at_goal == 0 and order.can_be_served(result.world.items)
+  }
+
+  world = Camp.new(seed)
+  prove world.items.map(thing => thing.kind) == camp.provisions
+  prove every kind: Kind {
+    menu.count_aboard(world.items, kind)
+      == world.items.map(thing => thing.kind).count(each => each == kind)
+  }
+
+  Breakfast { world, orders: Course.all.map(course => Order.new(course)) }
 }
 
 pub spec fn Breakfast.has_more_to_serve(self) -> Bool {
@@ -118,6 +130,12 @@ pub fn Breakfast.tick(edit self) {
       menu.other_items_do_not_matter(order, before, @world)
     }
   }
+}
+
+pub spec fn Breakfast.after_tick(self) -> Breakfast {
+  var next = self
+  next.tick()
+  next
 }
 
 pub fn Breakfast.score(self) -> Score {

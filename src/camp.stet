@@ -21,7 +21,17 @@ pub table Direction | x: Int | y: Int {
   outward           | 0      | 1
 }
 
-const provisions: [Kind; 9] = [:orange, :orange, :orange, :egg, :mug, :jam, :water, :bread, :pan]
+pub const provisions: [Kind; 9] = [
+  :orange,
+  :orange,
+  :orange,
+  :egg,
+  :mug,
+  :jam,
+  :water,
+  :bread,
+  :pan,
+]
 
 // The provisions are dealt onto these places, which are in centimeters.
 const starting_places = [
@@ -55,6 +65,9 @@ pub spec fn keeps_account(before: [Item], after: [Item]) -> Bool {
 
 // The player starts at the spot that holds the cot level.
 pub fn Camp.new(seed: u32) -> Camp {
+  claim result.items.size == provisions.size
+  claim every i, thing in result.items { thing.kind == provisions[i] and thing.is_at_rest() }
+
   var rng = random.new(seed), places = starting_places
   rng.shuffle(edit places)
   items = List.filled_by(provisions.size, i => {
