@@ -2,6 +2,8 @@
 import sockets { FakeSignals }
 import system { FakeEnv, FakeLog, FakeStdin, FakeStdout }
 import unix { FakeTerminal }
+import ./breakfast { Breakfast }
+import ./cook
 
 with Env = FakeEnv.new(),
   Log = FakeLog.new(),
@@ -17,6 +19,53 @@ test "q quits with the score, and the terminal is put back" {
   Stdin.after(2s, "q")
   expect main() == 0 and Terminal.mode is :normal
   expect Stdout.out.ends_with("Served 0 of 4: nothing\nDropped 0: nothing\n")
+}
+
+// Schedules the keys that the cook presses to serve this many courses, and returns the time by
+// which it has. Each key comes halfway between two ticks.
+fn type_like_the_cook(morning: u32, courses: Int) -> Duration {
+  Env.arguments = ["{morning}"]
+  Stdin.after(1s, " ")
+  var game = Breakfast.new(morning), time = 1025ms
+  while game.score().served.size < courses {
+    expect not game.is_over() and time < 5m
+    if cook.choose_direction(game) is some(direction) {
+      game.shuffle(direction)
+      Stdin.after(time, match direction {
+        :left => "h"
+        :right => "l"
+        :inward => "k"
+        :outward => "j"
+      })
+    }
+
+    for _ in 0..cook.ticks_per_key { game.tick() }
+    time += 50ms * cook.ticks_per_key
+  }
+
+  time
+}
+
+test "q and Ctrl-C both print what's been served and dropped so far" {
+  run_as_written()
+  (key, exit_code) = each(("q", 0), ("\x03", 130))
+  Stdin.after(type_like_the_cook(0, courses: 2), key)
+  expect main() == exit_code
+  expect Stdout.out.ends_with("Morning 0\nServed 2 of 4: Oranges, Tea\nDropped 1: orange\n")
+}
+
+test "quitting after the score card prints the morning that's on the screen" {
+  run_as_written()
+  (card_key, score) = each(
+    (" ", "Morning 0\nServed 3 of 4: Oranges, Tea, Bread and jam\nDropped 2: orange, egg\n"),
+    ("r", "Morning 0\nServed 0 of 4: nothing\nDropped 0: nothing\n"),
+    ("n", "Morning 1\nServed 0 of 4: nothing\nDropped 0: nothing\n"),
+  )
+  (key, exit_code) = each(("q", 0), ("\x03", 130))
+  end = type_like_the_cook(0, courses: 3)
+  Stdin.after(end + 2s, card_key)
+  Stdin.after(end + 3s, key)
+  expect main() == exit_code and Stdout.out.ends_with(score)
 }
 
 test "Ctrl-C isn't a success" {

@@ -1,4 +1,5 @@
 // A Session runs the view with no terminal.
+import ./cook
 
 type Player { state: App, session: ui.Session }
 
@@ -97,6 +98,34 @@ test "the score card lists what was served and dropped" {
 
   player.press("q")
   expect player.session.has_quit()
+}
+
+test "the tally, the menu and the score card all show what the cook served and dropped" {
+  var player = Player.new(0)
+  player.press(" ")
+  while not player.state.game.is_over() {
+    if cook.choose_direction(player.state.game) is some(way) { player.state.shuffle(way) }
+    for _ in 0..cook.ticks_per_key { player.state.tick() }
+  }
+
+  for line in [
+    "Served 3 of 4   Dropped 2",
+    "✓ Oranges",
+    "✓ Tea",
+    "✓ Bread and jam",
+    "✗ Fried egg",
+  ] {
+    expect player.screen().contains(line)
+  }
+
+  for line in ["orange eaten, lost", "egg    lost", "jam    eaten"] {
+    expect player.screen().contains(line)
+  }
+
+  player.wait(2 * ticks_per_second)
+  for line in ["is over", "Served 3 of 4: Oranges, Tea, Bread and jam", "Dropped 2: orange, egg"] {
+    expect player.screen().contains(line)
+  }
 }
 
 test "from the score card, r plays the same morning and n the next" {
