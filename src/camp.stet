@@ -205,6 +205,13 @@ fn Camp.obstacles_for(self, index: Size) -> List<Shape> {
     if i != index and other.shape() is some(outline) { result.has(outline) }
   }
 
+  // Nothing else is in the way.
+  claim every outline in result {
+    outline == @player_shape()
+      or outline == @partner.shape()
+      or any i, other in @items { i != index and other.shape() == outline }
+  }
+
   var obstacles: List<Shape> = [@player_shape(), @partner.shape()]
   for other_index, other in @items {
     if other_index != index and other.shape() is some(outline) { obstacles.push(outline) }

@@ -50,6 +50,12 @@ test "Sam's first move tilts the cot" {
   expect camp.slope.length() > 6 * percent
 }
 
+test "the water is 8 kg of ballast" {
+  // At 75 cm out, it takes 8 cm of the player's 75 kg to counter it.
+  laden = camp_with([Item.new(:water, from_cm(-75, 0))])
+  expect laden.level_spot().minus(camp_with([]).level_spot()) == from_cm(8, 0)
+}
+
 test "the cot swings back when the water falls off" {
   var camp = camp_with([Item.new(:water, from_cm(50, 40))])
   for _ in 0..20 { camp.shuffle(:right) }
@@ -136,6 +142,33 @@ test "in any play, the balance matches a model and no two items overlap" (
     outlines = camp.items.filter_map(thing => thing.shape())
     for index, outline in outlines {
       expect outlines[..index].all(other => other.gap(outline.center, outline.radius) >= 0)
+    }
+  }
+}
+
+// Whether both climbers and every other item are too far off to be met in a tick.
+fn Camp.has_room_around(self, index: Size) -> Bool {
+  outline = @items[index].shape() else return false
+  shapes = @items.filter_map(thing => thing.shape()) + [@player_shape(), @partner.shape()]
+  shapes.count(other => other.gap(outline.center, outline.radius) < 25 * cm) == 1
+}
+
+test "in any play, an item with room around it moves as it would alone on that slope" (
+  seed: u32,
+  moves: [Direction; 6],
+) {
+  var camp = Camp.new(seed)
+  for direction in moves {
+    for _ in 0..ticks_per_second {
+      camp.shuffle(direction)
+      before = camp
+      camp.tick()
+      for index, thing in before.items {
+        if not before.has_room_around(index) { continue }
+        var alone = copy thing
+        alone.slide(camp.slope, [])
+        expect camp.items[index] == alone
+      }
     }
   }
 }

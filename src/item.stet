@@ -71,6 +71,12 @@ pub fn Kind.slips_on(self, slope: Vector) -> Bool {
   slope.dot(slope) > @grip * @grip
 }
 
+// Whether a tick at this velocity reaches past an open side, at more than the hem can stop.
+spec fn jumps_hem(start: Vector, velocity: Vector, radius: Int) -> Bool {
+  ((start.x + velocity.x).abs() + radius > cot.half_length and velocity.x.abs() > hem_speed)
+    or (start.y + velocity.y + radius > cot.half_width and velocity.y > hem_speed)
+}
+
 // Moves the item for one tick. It glances off the first obstacle in its way, and stops if that
 // doesn't get it clear.
 pub fn Item.slide(edit self, slope: Vector, obstacles: [Shape]) {
@@ -80,6 +86,14 @@ pub fn Item.slide(edit self, slope: Vector, obstacles: [Shape]) {
   claim if (old self).is_at_rest() and not overcomes(slope, @kind.grip) { self == old self }
   claim every obstacle in obstacles {
     if @overlaps(obstacle) { (old self).overlaps(obstacle) }
+  }
+
+  // It only falls by jumping the hem, either straight away or as it glances off something.
+  claim if old @state is :aboard(was) and @state is :lost {
+    straight = accelerate(@kind, was.velocity, slope)
+    jumps_hem(was.position, straight, @kind.radius) or any obstacle in obstacles {
+      jumps_hem(was.position, obstacle.deflect(was.position, straight), @kind.radius)
+    }
   }
 
   :aboard(motion) = @state else return
@@ -111,11 +125,7 @@ fn accelerate(kind: Kind, velocity: Vector, slope: Vector) -> Vector {
 // Returns where a tick at this velocity leaves an item, given the cliff and the hem.
 fn travel(start: Vector, velocity: Vector, radius: Size) -> State {
   claim result is :lost or (result is :aboard(motion) and cot.contains(motion.position))
-
-  // It falls just when it reaches past an open side at more than the hem's speed.
-  claim (result is :lost)
-    == (((start.x + velocity.x).abs() + radius > cot.half_length and velocity.x.abs() > hem_speed)
-      or (start.y + velocity.y + radius > cot.half_width and velocity.y > hem_speed))
+  claim (result is :lost) == jumps_hem(start, velocity, radius)
 
   wanted = start.plus(velocity)
   position = cot.confine(wanted, radius)
