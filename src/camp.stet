@@ -156,6 +156,9 @@ pub fn Camp.tick(edit self) {
   claim @items.size == old @items.size
   claim every i in 0..@items.size { is_fair_slide((old @items)[i], @items[i], @slope) }
 
+  // Nothing pushes the player, and nothing hurries Sam or holds Sam up.
+  claim @player == old @player and identical(@partner, (old @partner).after_tick())
+
   // No item slides into a climber, though a climber may have moved onto it.
   claim every i, thing in @items {
     every climber in [@player_shape(), @partner.shape()] {

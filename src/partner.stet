@@ -50,6 +50,7 @@ pub fn Partner.shape(self) -> Shape {
   // No part of Sam is ever over the edge.
   claim result.center.x.abs() + result.half_length + result.radius <= cot.half_length
   claim result.center.y.abs() + result.radius <= cot.half_width
+  claim result.center == @position and result.center.x - result.half_length == sitting_x
 
   Shape { center: @position, radius, half_length: @position.x - sitting_x }
 }
@@ -79,6 +80,12 @@ pub fn Partner.tick(edit self) {
     :stirring(plan, _) => @activity = :moving(plan)
     :moving(plan) => @move_toward(plan.destination)
   }
+}
+
+pub spec fn Partner.after_tick(self) -> Partner {
+  var next = self
+  next.tick()
+  next
 }
 
 fn Partner.move_toward(edit self, destination: Vector) {

@@ -60,6 +60,12 @@ test "the player is warned before Sam moves" {
   expect player.screen().contains(": go ") and player.state.game.world.partner.position == start
 }
 
+test "each warning sends the player the other way from Sam" {
+  (move, arrow) =
+    each((Move.roll_in, "↓"), (Move.roll_out, "↑"), (Move.sit_up, "→"), (Move.lie_down, "←"))
+  expect warning(move).ends_with(arrow)
+}
+
 test "a screen of any size can be drawn" (columns: u8, rows: u8) {
   var player = Player.new(1, (Int(columns), Int(rows) / 4))
   player.press("lq")
