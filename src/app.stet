@@ -79,6 +79,13 @@ pub fn App.tick(edit self) {
     identical(self, old self)
   }
 
+  // Once breakfast is over, only fresh news holds the score card back, and no more news comes.
+  claim if @phase is :playing and not @game.has_more_to_serve() {
+    @news is some(latest)
+      and latest.age < fall_ticks
+      and ((old @game).has_more_to_serve() or (old @news)?.age == latest.age - 1)
+  }
+
   if @phase is not :playing { return }
 
   for edit fall in @falls { fall.age += 1 }
@@ -98,6 +105,8 @@ pub fn App.tick(edit self) {
 }
 
 fn App.announce_steps(edit self, before: Breakfast) {
+  claim if before.orders == @game.orders { @news == old @news }
+
   for index, earlier in before.orders {
     order = @game.orders[index]
     if order.steps_done > earlier.steps_done and earlier.next_step() is some(step) {
@@ -108,6 +117,8 @@ fn App.announce_steps(edit self, before: Breakfast) {
 }
 
 fn App.announce_falls(edit self, before: Breakfast) {
+  claim if before.world.items == @game.world.items { @news == old @news }
+
   for index, earlier in before.world.items {
     if earlier.state is :aboard(motion) and @game.world.items[index].state is :lost {
       @falls.push(Fall { kind: earlier.kind, motion })

@@ -97,6 +97,14 @@ test "all four courses can make progress in the same tick" {
   expect not game.is_over()
 }
 
+test "a day later, there's still time to serve a course" {
+  var game = game_with([(:jam, 40, 40), (:bread, 80, 40)])
+  game.ticks = 24 * 3600 * ticks_per_second
+  for _ in 0..6 { game.shuffle(:right) }
+  for _ in 0..5 * ticks_per_second { game.tick() }
+  expect game.score() == Score { served: [:toast], dropped: [] }
+}
+
 test "nothing changes once breakfast is over" {
   finished = cooked(3)
   var game = copy finished
