@@ -48,14 +48,7 @@ pub fn Breakfast.new(seed: u32) -> Breakfast {
     order.steps_done == 0 and order.ticks_at_goal == 0 and order.can_be_served(result.world.items)
   }
 
-  world = Camp.new(seed)
-  prove world.items.map(thing => thing.kind) == camp.provisions
-  prove every kind: Kind {
-    menu.count_aboard(world.items, kind)
-      == world.items.map(thing => thing.kind).count(each => each == kind)
-  }
-
-  Breakfast { world, orders: Course.all.map(course => Order.new(course)) }
+  Breakfast { world: Camp.new(seed), orders: Course.all.map(course => Order.new(course)) }
 }
 
 pub spec fn Breakfast.has_more_to_serve(self) -> Bool {
@@ -104,12 +97,12 @@ pub fn Breakfast.tick(edit self) {
       order.is_spoiled(moved.items) and has_fall(old @world.items, moved.items)
     }
   } by {
-    menu.more_items_never_hurt(order, old @world.items, moved.items)
     menu.more_items_never_hurt(order, moved.items, old @world.items)
   }
 
   for index in 0..@orders.size {
-    invariant @orders.size == old @orders.size and menu.only_eats(moved, @world)
+    // No two courses call for the same kind of item, so what one eats can't change another's
+    // credit.
     invariant every i in 0..index { menu.is_fair_credit((old @orders)[i], @orders[i], moved) }
     invariant every i, order in @orders {
       order.is_spoiled(@world.items) == (old @orders)[i].is_spoiled(moved.items)

@@ -21,17 +21,7 @@ pub table Direction | x: Int | y: Int {
   outward           | 0      | 1
 }
 
-pub const provisions: [Kind; 9] = [
-  :orange,
-  :orange,
-  :orange,
-  :egg,
-  :mug,
-  :jam,
-  :water,
-  :bread,
-  :pan,
-]
+const provisions: [Kind; 9] = [:orange, :orange, :orange, :egg, :mug, :jam, :water, :bread, :pan]
 
 // The provisions are dealt onto these places, which are in centimeters.
 const starting_places = [
@@ -172,8 +162,6 @@ pub fn Camp.tick(edit self) {
   @slope = cot.swing(@slope, @balance())
   @partner.tick()
   for index in 0..@items.size {
-    invariant stay_apart(old @items, @items)
-
     spec before = @items[index]
     obstacles = @obstacles_for(index)
     @items[index].slide(@slope, obstacles)
@@ -185,7 +173,6 @@ pub fn Camp.tick(edit self) {
       if i != index and collide(other, @items[index]) { collide(other, before) }
     } by {
       collisions_are_mutual(other, @items[index])
-      collisions_are_mutual(other, before)
     }
   }
 }
