@@ -1,8 +1,8 @@
 // One game: a camp, an order for each course, and the score.
 import ./camp { Camp, Direction }
+import ./cot
 import ./item { Item, Kind }
 import ./menu { Course, Order }
-import ./cot
 
 pub type Breakfast {
   pub readonly world: Camp,
@@ -87,6 +87,13 @@ pub fn Breakfast.tick(edit self) {
   claim if is_on { menu.only_eats(moved, @world) }
   claim if is_on {
     every i, order in @orders { menu.is_fair_credit((old @orders)[i], order, moved) }
+  }
+
+  // Food is only eaten in a tick in which its own course does a step.
+  claim if is_on {
+    every i, order in @orders {
+      order.steps_done > (old @orders)[i].steps_done or order.course.is_alike_in(moved, @world)
+    }
   }
 
   if @is_over() { return }
