@@ -69,6 +69,18 @@ test "the cot swings back when the water falls off" {
   expect camp.slope.x < at_the_fall.x - 2 * percent and camp.slope.y < at_the_fall.y - percent
 }
 
+test "a parked egg stays aboard with both climbers and the ballast at its end of the cot" {
+  egg = Item.new(:egg, from_cm(-115, -65))
+  ballast = [Item.new(:water, from_cm(-111, 40)), Item.new(:pan, from_cm(-109, 15))]
+
+  // This Sam's first move is to sit up.
+  var camp = Camp.with_items([egg] + ballast, Partner.new(random.new(2)))
+  for _ in 0..7 { camp.shuffle(:inward) }
+  for _ in 0..40 { camp.shuffle(:left) }
+  camp.wait(14)
+  expect camp.slope.x < -72 * percent and camp.items[0] == egg
+}
+
 test "an orange that hits the pan doesn't move it" {
   pan = Item.new(:pan, from_cm(90, 40))
   var camp = camp_with([Item.new(:orange, from_cm(60, 40)), pan])
