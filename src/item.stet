@@ -96,6 +96,9 @@ pub fn Item.slide(edit self, slope: Vector, obstacles: [Shape]) {
     }
   }
 
+  // However steep the cot is, nothing falls from a standstill.
+  claim if (old self).is_at_rest() { @state is :aboard(_) }
+
   :aboard(motion) = @state else return
   if @is_at_rest() and not @kind.slips_on(slope) { return }
 

@@ -77,6 +77,19 @@ test "an item that rests against the hem is safe on a steep slope" {
   expect after_sliding(parked, slope_of(60, 0), 5) == parked
 }
 
+test "no slope takes an item over a side that it's resting on or sliding along" (
+  kind: Kind,
+  steepness: u8,
+  speed: i8,
+) {
+  (x, y) = each((1, 0), (-1, 0), (0, 1))
+  at_hem = cot.confine(from_cm(120 * x, 70 * y), kind.radius)
+  velocity = Vector { x: y, y: x }.scaled(Int(speed) * 500, 1)
+  var item = Item { kind, state: :aboard(Motion { position: at_hem, velocity }) }
+  item.slide(Vector { x, y }.scaled(Int(steepness) * percent, 1), [])
+  expect item.state is :aboard(_)
+}
+
 test "the cliff stops everything" {
   kind = each(Kind.all)
   stopped = after_sliding(Item.new(kind, zero), slope_of(0, -60), 5)
