@@ -17,7 +17,8 @@
 - A course is off the menu as soon as too few of the items that it still needs are aboard.
 - The mug fills, and the pan heats, in a second and a half. Sliding away loses none of that.
 - An item that's already sliding keeps going down to four fifths of its grip.
-- The hem stops an item that hits it at 20 cm a second or less.
+- The hem stops an item that hits it at 20 cm a second or less, and holds one that's resting against it on any slope.
+- Beyond a slope of 60%, items slide no faster.
 - Items glance off climbers and each other. The player steps over items, and can't shuffle into Sam. Neither climber can fall.
 - Sam gives two seconds of warning before each move, and can roll onto items or the player without moving them.
 - No course needs the water. It's 8 kg of loose ballast, and counts as dropped if it falls.

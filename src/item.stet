@@ -103,6 +103,11 @@ pub fn Item.slide(edit self, slope: Vector, obstacles: [Shape]) {
   if @is_at_rest() and not @kind.slips_on(slope) { return }
 
   velocity = accelerate(@kind, motion.velocity, slope)
+  prove if @is_at_rest() { velocity.length() < hem_speed }
+  prove if @is_at_rest() { max(velocity.x.abs(), velocity.y.abs()) < hem_speed } by {
+    vector.parts_within(velocity.x, velocity.y, hem_speed - 1)
+  }
+
   (start, radius) = (motion.position, @kind.radius)
   var next = travel(start, velocity, radius)
   if first_in_way(obstacles, start, next, radius) is some(obstacle) {
@@ -119,10 +124,19 @@ fn first_in_way(obstacles: [Shape], start: Vector, next: State, radius: Size) ->
 }
 
 fn accelerate(kind: Kind, velocity: Vector, slope: Vector) -> Vector {
+  claim if velocity == zero { result.is_within(hem_speed - 1) }
+
   // It takes less slope to keep an item sliding than to start it.
   friction = kind.grip * 4 / 5
-  pulled = velocity.plus(slope.scaled(1, slope_per_acceleration))
-  pulled.shortened(friction / slope_per_acceleration).scaled(drag_parts - 1, drag_parts)
+
+  // One tick's pull is never more than the hem can stop, or it would tip a parked item over.
+  pulled = velocity.plus(slope.scaled(1, slope_per_acceleration).limited(hem_speed))
+  slowed = pulled.shortened(friction / slope_per_acceleration)
+  prove slowed.x * slowed.x <= pulled.x * pulled.x and slowed.y * slowed.y <= pulled.y * pulled.y
+  prove if velocity == zero { slowed.is_within(hem_speed) }
+  proof vector.quotient_is_no_larger(slowed.x * (drag_parts - 1), drag_parts)
+  proof vector.quotient_is_no_larger(slowed.y * (drag_parts - 1), drag_parts)
+  slowed.scaled(drag_parts - 1, drag_parts)
 }
 
 // Returns where a tick at this velocity leaves an item, given the cliff and the hem.

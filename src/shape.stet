@@ -36,9 +36,41 @@ pub fn Shape.blocks(self, start: Vector, end: Vector, radius: Size) -> Bool {
 
 // Returns the velocity of something at `position` after it glances off, with a small bounce.
 pub fn Shape.deflect(self, position: Vector, velocity: Vector) -> Vector {
+  // A bounce adds no speed, apart from rounding.
+  claim max(result.x.abs(), result.y.abs()) <= velocity.length() + 1
+
   outward = @offset_of(position)
   approach = -velocity.dot(outward)
   if approach <= 0 { return velocity }
 
+  proof bounce_within(velocity, outward, approach * 9 / 8, velocity.length() + 1)
   velocity.plus(outward.scaled(approach * 9 / 8, outward.dot(outward)))
+}
+
+// A push of up to twice the approach leaves a velocity no faster than it was.
+proof fn bounce_within(velocity: Vector, outward: Vector, push: Int, limit: Size) {
+  spec square = outward.x * outward.x + outward.y * outward.y
+  spec approach = -(velocity.x * outward.x + velocity.y * outward.y)
+  spec speed_squared = velocity.x * velocity.x + velocity.y * velocity.y
+
+  require square > 0 and 0 <= push <= 2 * approach and speed_squared <= limit * limit
+
+  claim (velocity.x + outward.x * push / square).abs() <= limit
+  claim (velocity.y + outward.y * push / square).abs() <= limit
+
+  // The new velocity before it's rounded, times `square`.
+  spec x = velocity.x * square + outward.x * push
+  spec y = velocity.y * square + outward.y * push
+  prove x * x + y * y == square * square * speed_squared - square * push * (2 * approach - push)
+  prove square * push * (2 * approach - push) >= 0
+  prove square * square * speed_squared <= (square * limit) * (square * limit)
+  prove x * x + y * y <= (square * limit) * (square * limit)
+  vector.parts_within(x, y, square * limit)
+  rounds_within(velocity.x, outward.x * push, square, limit)
+  rounds_within(velocity.y, outward.y * push, square, limit)
+}
+
+proof fn rounds_within(whole: Int, part: Int, divisor: Int, limit: Size) {
+  require divisor > 0 and (whole * divisor + part).abs() <= divisor * limit
+  claim (whole + part / divisor).abs() <= limit
 }

@@ -35,6 +35,51 @@ pub fn Vector.shortened(self, amount: Size) -> Vector {
   if length <= amount { zero } else { @scaled(length - amount, length) }
 }
 
+pub spec fn Vector.is_within(self, limit: Int) -> Bool { @x * @x + @y * @y <= limit * limit }
+
+// Keeps the direction, and brings the length within `limit`.
+pub fn Vector.limited(self, limit: Size) -> Vector {
+  claim result.is_within(limit)
+
+  length = @length()
+  if length < limit { return self }
+
+  proof scaled_within(self, limit, length + 1)
+  @scaled(limit, length + 1)
+}
+
+proof fn scaled_within(vector: Vector, limit: Size, bound: Int) {
+  require bound > 0 and vector.x * vector.x + vector.y * vector.y <= bound * bound
+
+  spec x = vector.x * limit / bound
+  spec y = vector.y * limit / bound
+  claim x * x + y * y <= limit * limit
+
+  quotient_is_no_larger(vector.x * limit, bound)
+  quotient_is_no_larger(vector.y * limit, bound)
+  prove (x * x + y * y) * (bound * bound)
+    <= (vector.x * vector.x + vector.y * vector.y) * (limit * limit)
+  prove (x * x + y * y) * (bound * bound) <= (bound * bound) * (limit * limit)
+}
+
+pub proof fn parts_within(x: Int, y: Int, limit: Int) {
+  require limit >= 0 and x * x + y * y <= limit * limit
+  claim x.abs() <= limit and y.abs() <= limit
+
+  prove x * x <= limit * limit and y * y <= limit * limit
+  prove if x.abs() > limit { (x.abs() - limit) * (x.abs() + limit) > 0 }
+  prove if y.abs() > limit { (y.abs() - limit) * (y.abs() + limit) > 0 }
+}
+
+pub proof fn quotient_is_no_larger(number: Int, divisor: Int) {
+  require divisor > 0
+
+  spec rounded = number / divisor * divisor
+  claim rounded * rounded <= number * number
+}
+
 expect from_cm(3, -4).length() == 5 * cm
 expect from_cm(6, -8).shortened(5 * cm) == from_cm(3, -4)
 expect from_cm(3, -4).shortened(6 * cm) == zero
+expect from_cm(3, -4).limited(6 * cm) == from_cm(3, -4)
+expect from_cm(6, -8).limited(5 * cm).minus(from_cm(3, -4)).length() <= 1
