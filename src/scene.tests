@@ -51,3 +51,14 @@ test "without colors, everything is shown by its name" (seed: u32) {
   expect Kind.all.all(kind => text.contains(kind.name)) and not text.contains("▀")
   expect ["you", "Sam", "kettle", "stove", ":::"].all(name => text.contains(name))
 }
+
+test "the player is still in sight in the lowest corner" {
+  var state = App.new(11), frame = Frame.new((56, 21))
+  for direction in [Direction.outward, :left] {
+    for _ in 0..40 { state.shuffle(direction) }
+  }
+
+  for _ in 0..2 * ticks_per_second { state.tick() }
+  sketch(edit frame, state)
+  expect state.phase is :playing and frame.text().contains("you")
+}
