@@ -13,10 +13,9 @@ test "the floor is painted under the place where an item is drawn" (x: i8, y: i8
   expect stage.unproject(stage.project(position)).minus(position).length() <= 2
 }
 
-test "a level cot fits on a screen of any size" (columns: u8, rows: u8) {
-  stage = Stage.new(Int(columns) + 1, Int(rows) + 1, zero)
-  for (x, y) in [(-120, -70), (120, 70)] {
-    corner = stage.project(from_cm(x, y))
-    expect 0.0 <= corner.x <= F64(columns) + 1.0 and 0.0 <= corner.y <= 2.0 * (F64(rows) + 1.0)
-  }
+test "the cot fits on a screen of any size, at any tilt" (columns: u8, rows: u8, x: i8, y: i8) {
+  slope = each(zero, Vector { x: Int(x) * 7000, y: Int(y) * 4000 })
+  stage = Stage.new(Int(columns) + 1, Int(rows) + 1, slope)
+  corner = stage.project(from_cm(each(-120, 120), each(-70, 70)))
+  expect 0.0 <= corner.x <= F64(columns) + 1.0 and 0.0 <= corner.y <= 2.0 * (F64(rows) + 1.0)
 }
