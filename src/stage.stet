@@ -10,6 +10,9 @@ const scene_width = 56.0
 const scene_height = 42.0
 const unit = F64(5 * cm)
 
+// How far the middle of the cot is below that of the screen, to make room for the rigging.
+const cot_offset = 3.0
+
 // The camera looks down at the cot from in front, which shortens both depth and height.
 const depth_scale = 0.8
 const height_scale = 0.55
@@ -23,26 +26,30 @@ pub data Stage {
 pub fn Stage.new(columns: Size, rows: Size, slope: Vector) -> Stage {
   require columns > 0 and rows > 0
 
-  zoom = min(F64(columns) / scene_width, F64(2 * rows) / scene_height)
-  Stage { center: Point { x: F64(columns) / 2.0, y: F64(rows) + 3.0 * zoom }, zoom, slope }
+  // On a steep tilt, the camera pulls back to keep the lowest corner and its underside in sight.
+  (along, out) = descent(slope)
+  corner_drop = (F64(cot.half_length) * along.abs() + F64(cot.half_width) * out) / unit
+  height = max(scene_height, 2.0 * (cot_offset + corner_drop + 1.0))
+  zoom = min(F64(columns) / scene_width, F64(2 * rows) / height)
+  Stage { center: Point { x: F64(columns) / 2.0, y: F64(rows) + cot_offset * zoom }, zoom, slope }
 }
 
 // How far down the screen the floor goes, for each step along it and for each step out.
-fn Stage.descent(self) -> (F64, F64) {
+fn descent(slope: Vector) -> (F64, F64) {
   scale = height_scale / F64(100 * percent)
-  (F64(@slope.x) * scale, depth_scale + F64(@slope.y) * scale)
+  (F64(slope.x) * scale, depth_scale + F64(slope.y) * scale)
 }
 
 // Where a position on the floor appears, if it's raised by `lift` units.
 pub fn Stage.project(self, position: Vector, lift: F64 = 0.0) -> Point {
-  (along, out) = @descent()
+  (along, out) = descent(@slope)
   (x, y) = (F64(position.x) / unit, F64(position.y) / unit)
   @center.moved(x * @zoom, (x * along + y * out - lift) * @zoom)
 }
 
 // The position in the floor's plane that appears at a point.
 fn Stage.unproject(self, point: Point) -> Vector {
-  (along, out) = @descent()
+  (along, out) = descent(@slope)
   (x, y) = @in_units(point)
   Vector { x: whole(x * unit), y: whole((y - x * along) / out * unit) }
 }
@@ -76,7 +83,7 @@ fn is_lit(position: Vector, goal: Shape?) -> Bool {
 
 fn Stage.floor_color(self, position: Vector, goal: Shape?) -> Rgb {
   // The hem is a whole unit wide as the camera sees it, or it would be drawn with gaps.
-  (_, out) = @descent()
+  (_, out) = descent(@slope)
   from_end = F64(cot.half_length - position.x.abs())
   from_side = F64(cot.half_width - position.y.abs()) * out
   if min(from_end, from_side) <= unit { return 0xAEB6C2 }
