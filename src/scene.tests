@@ -1,4 +1,5 @@
 import ./camp { Direction }
+import ./cook
 import ./item { Kind }
 
 fn drawn(state: App) -> Text {
@@ -61,4 +62,23 @@ test "the player is still in sight in the lowest corner" {
   for _ in 0..2 * ticks_per_second { state.tick() }
   sketch(edit frame, state)
   expect state.phase is :playing and frame.text().contains("you")
+}
+
+fn sketched(state: App) -> Text {
+  var frame = Frame.new((56, 21))
+  sketch(edit frame, state)
+  frame.text()
+}
+
+test "an orange that's beside the stove doesn't hide it, and a warning doesn't hide Sam" {
+  var state = App.new(0)
+  state.toggle_pause()
+  for _ in 0..8 * ticks_per_second / cook.ticks_per_key {
+    if cook.choose_direction(state.game) is some(direction) { state.shuffle(direction) }
+    for _ in 0..cook.ticks_per_key { state.tick() }
+  }
+
+  state.toggle_pause()
+  text = each(drawn(state), sketched(state))
+  expect text.contains("stove") and text.count("orange") == 2 and text.contains("Sam")
 }
