@@ -82,3 +82,26 @@ test "an orange that's beside the stove doesn't hide it, and a warning doesn't h
   text = each(drawn(state), sketched(state))
   expect text.contains("stove") and text.count("orange") == 2 and text.contains("Sam")
 }
+
+fn expect_every_name(text: Str, world: Camp) {
+  for name in ["you", "Sam", "kettle", "stove"] { expect text.count(name) == 1 }
+  for kind in Kind.all {
+    aboard = world.items.count(thing => thing.kind == kind and thing.state is :aboard(_))
+    expect text.count(kind.name) == aboard
+  }
+}
+
+test "in any play, everything is named in a pause, and without colors all the time" (
+  seed: u32,
+  moves: [Direction; 6],
+) {
+  var state = App.new(seed)
+  for direction in moves {
+    // Short moves gather the items along the edges, and don't throw many off.
+    for _ in 0..5 { state.shuffle(direction) }
+    for _ in 0..3 * ticks_per_second { state.tick() }
+    expect_every_name(sketched(state), state.game.world)
+    state.toggle_pause()
+    if state.phase is :paused { expect_every_name(drawn(state), state.game.world) }
+  }
+}
