@@ -23,5 +23,6 @@
 - Sam gives two seconds of warning before each move, and can roll onto items or the player without moving them.
 - No course needs the water. It's 8 kg of loose ballast, and counts as dropped if it falls.
 - The stove is clamped to the cot. The kettle hangs from the bolt, so its weight doesn't tilt the cot.
+- The whole cot is always in sight, so the camera pulls back on a steep tilt. Names on the cot move aside rather than hide one another.
 - Once breakfast is over, everything stands still, so the score can't change. The score card waits up to a second and a half, so that the last thing that happened can be seen.
 - Quitting prints the score of the morning that's on the screen. Ctrl-C does too, and exits with 130.

@@ -5,9 +5,10 @@ import ./camp { Camp }
 import ./cot { half_length, half_width, ticks_per_second }
 import ./menu { kettle_spot, stove_spot }
 import ./partner { Move, Partner }
-import ./picture { Picture, Point, Rgb, terminal_color, whole }
+import ./picture { Picture, Point }
 import ./sprites { Sprite }
 import ./stage { Stage }
+import ./tags { Tag }
 import ./vector { Vector, cm, zero }
 
 // Heights above the floor, in the stage's units.
@@ -37,8 +38,8 @@ pub fn draw(edit frame: Frame, state: App) {
   canvas.show(edit frame)
 
   match state.phase {
-    :waiting | :paused => write_names(edit frame, camera, world)
-    :playing => write_cues(edit frame, camera, state)
+    :waiting | :paused => tags.write(edit frame, names(camera, world))
+    :playing => tags.write(edit frame, item_cues(camera, state) + sam_cues(camera, world))
     :finished => {}
   }
 }
@@ -57,14 +58,16 @@ pub fn sketch(edit frame: Frame, state: App) {
     }
   }
 
-  write_tag(edit frame, camera.project(kettle_spot.center, kettle_lift), "kettle")
-  write_tag(edit frame, camera.project(stove_spot.center), "stove")
-  write_tag(edit frame, camera.project(world.level_spot()), "+")
-  for figure in figures(world) {
-    write_tag(edit frame, camera.project(figure.position), figure.name)
-  }
+  // The level mark is no use anywhere but in its true place, so a name may cover it.
+  tags.write(edit frame, [Tag { text: "+", center: camera.project(world.level_spot()) }])
 
-  write_cues(edit frame, camera, state)
+  movers =
+    figures(world).map(figure => Tag { text: figure.name, center: camera.project(figure.position) })
+  fixtures: List<Tag> = [
+    Tag { text: "kettle", center: camera.project(kettle_spot.center, kettle_lift) },
+    Tag { text: "stove", center: camera.project(stove_spot.center) },
+  ]
+  tags.write(edit frame, item_cues(camera, state) + movers + sam_cues(camera, world) + fixtures)
 }
 
 fn stamp(edit canvas: Picture, sprite: Sprite, center: Point, zoom: F64) {
@@ -141,12 +144,15 @@ fn draw_fall(edit canvas: Picture, camera: Stage, fall: Fall) {
   stamp(edit canvas, sprites.of_item(fall.kind), center, camera.zoom / (1.0 + seconds * seconds))
 }
 
-fn write_names(edit frame: Frame, camera: Stage, world: Camp) {
-  write_tag(edit frame, camera.project(kettle_spot.center, kettle_lift + 3.0), "kettle")
-  write_tag(edit frame, camera.project(stove_spot.center, -3.5), "stove")
-  for figure in figures(world) {
-    write_tag(edit frame, camera.project(figure.position, -2.8), figure.name)
-  }
+fn names(camera: Stage, world: Camp) -> List<Tag> {
+  movers = figures(world).map(figure => {
+    Tag { text: figure.name, center: camera.project(figure.position, -2.8) }
+  })
+
+  movers + [
+    Tag { text: "kettle", center: camera.project(kettle_spot.center, kettle_lift + 3.0) },
+    Tag { text: "stove", center: camera.project(stove_spot.center, -3.5) },
+  ]
 }
 
 table move_cue(move: Move) -> Str {
@@ -156,22 +162,17 @@ table move_cue(move: Move) -> Str {
   :lie_down => "→→"
 }
 
-// Shows which way Sam's weight is about to go, and points at the item that's wanted.
-fn write_cues(edit frame: Frame, camera: Stage, state: App) {
-  world = state.game.world
-  if world.partner.plan() is some(plan) {
-    write_tag(edit frame, camera.project(world.partner.position), move_cue(plan.move), 0xFFDD33)
-  }
-
-  step = state.selected_step() else return
-  for thing in world.items {
-    if thing.kind == step.kind and thing.position() is some(position) {
-      write_tag(edit frame, camera.project(position, 3.2), "▼", 0xC8F59A)
-    }
-  }
+// Shows which way Sam's weight is about to go.
+fn sam_cues(camera: Stage, world: Camp) -> List<Tag> {
+  plan = world.partner.plan() else return []
+  center = camera.project(world.partner.position)
+  [Tag { text: move_cue(plan.move), center, color: 0xFFDD33 }]
 }
 
-fn write_tag(edit frame: Frame, center: Point, text: Str, color: Rgb = 0xFFFFFF) {
-  style = Style { color: terminal_color(color), background: terminal_color(0x1B4048) }
-  frame.put(whole(center.x) - text.char_count() / 2, whole(center.y / 2.0), text, style)
+// Points at each item that's wanted.
+fn item_cues(camera: Stage, state: App) -> List<Tag> {
+  step = state.selected_step() else return []
+  state.game.world.items.filter(thing => thing.kind == step.kind).filter_map(thing => {
+    Tag { text: "▼", center: camera.project(try thing.position(), 3.2), color: 0xC8F59A }
+  })
 }

@@ -8,6 +8,12 @@ fn drawn(state: App) -> Text {
   frame.text()
 }
 
+fn sketched(state: App) -> Text {
+  var frame = Frame.new((56, 21))
+  sketch(edit frame, state)
+  frame.text()
+}
+
 test "everything is named before the game starts" (seed: u32) {
   text = drawn(App.new(seed))
   expect Kind.all.all(kind => text.contains(kind.name)) and text.count("orange") == 3
@@ -46,28 +52,19 @@ test "the steepest tilts can be drawn, with things falling" {
 }
 
 test "without colors, everything is shown by its name" (seed: u32) {
-  var frame = Frame.new((56, 21))
-  sketch(edit frame, App.new(seed))
-  text = frame.text()
+  text = sketched(App.new(seed))
   expect Kind.all.all(kind => text.contains(kind.name)) and not text.contains("▀")
   expect ["you", "Sam", "kettle", "stove", ":::"].all(name => text.contains(name))
 }
 
 test "the player is still in sight in the lowest corner" {
-  var state = App.new(11), frame = Frame.new((56, 21))
+  var state = App.new(11)
   for direction in [Direction.outward, :left] {
     for _ in 0..40 { state.shuffle(direction) }
   }
 
   for _ in 0..2 * ticks_per_second { state.tick() }
-  sketch(edit frame, state)
-  expect state.phase is :playing and frame.text().contains("you")
-}
-
-fn sketched(state: App) -> Text {
-  var frame = Frame.new((56, 21))
-  sketch(edit frame, state)
-  frame.text()
+  expect state.phase is :playing and sketched(state).contains("you")
 }
 
 test "an orange that's beside the stove doesn't hide it, and a warning doesn't hide Sam" {
@@ -80,7 +77,7 @@ test "an orange that's beside the stove doesn't hide it, and a warning doesn't h
 
   state.toggle_pause()
   text = each(drawn(state), sketched(state))
-  expect text.contains("stove") and text.count("orange") == 2 and text.contains("Sam")
+  expect text.contains("stove") and text.count("orange") == 3 and text.contains("Sam")
 }
 
 fn expect_every_name(text: Str, world: Camp) {
