@@ -146,3 +146,19 @@ test "the best verdict takes every course and no drops" {
   expect verdict(Score { served: Course.all, dropped: [:mug] }).contains("less to haul")
   expect verdict(Score { served: [:tea], dropped: [:pan] }).contains("any more")
 }
+
+test "once the mug has slid out from under the kettle, the menu asks for it back" {
+  var player = Player.new(0)
+  player.press(" ")
+  while player.state.game.orders[1].ticks_at_goal == 0 {
+    if cook.choose_direction(player.state.game) is some(way) { player.state.shuffle(way) }
+    for _ in 0..cook.ticks_per_key { player.state.tick() }
+  }
+
+  expect player.screen().contains("keep mug there")
+
+  player.press("k".repeat(10))
+  player.wait(2 * ticks_per_second)
+  expect player.state.game.orders[1].steps_done == 0
+  expect player.screen().contains("mug under the kettle") and not player.screen().contains("keep")
+}
