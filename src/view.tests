@@ -147,18 +147,48 @@ test "the best verdict takes every course and no drops" {
   expect verdict(Score { served: [:tea], dropped: [:pan] }).contains("any more")
 }
 
+// Plays until the mug starts to fill or the pan to heat, or for two minutes if it never does.
+fn Player.cook_until_started(edit self, course: Course) {
+  @press(" ")
+  for _ in 0..120 * ticks_per_second / cook.ticks_per_key {
+    if @state.game.orders[Int(course)].ticks_at_goal > 0 { return }
+    if cook.choose_direction(@state.game) is some(way) { @state.shuffle(way) }
+    for _ in 0..cook.ticks_per_key { @state.tick() }
+  }
+}
+
 test "once the mug has slid out from under the kettle, the menu asks for it back" {
   var player = Player.new(0)
-  player.press(" ")
-  while player.state.game.orders[1].ticks_at_goal == 0 {
-    if cook.choose_direction(player.state.game) is some(way) { player.state.shuffle(way) }
-    for _ in 0..cook.ticks_per_key { player.state.tick() }
-  }
-
+  player.cook_until_started(:tea)
   expect player.screen().contains("keep mug there")
 
   player.press("k".repeat(10))
   player.wait(2 * ticks_per_second)
   expect player.state.game.orders[1].steps_done == 0
   expect player.screen().contains("mug under the kettle") and not player.screen().contains("keep")
+}
+
+test "the menu says to keep an item where it is just when that helps, and else where it goes" (
+  seed: u32,
+  lurch: Direction,
+) {
+  var player = Player.new(seed)
+  player.cook_until_started(each(Course.tea, Course.fry_up))
+  for _ in 0..3 {
+    game = copy player.state.game
+    if game.is_over() { return }
+
+    text = player.screen()
+    for order in game.orders.filter(order => order.status(game.world) is :open) {
+      step = order.next_step() else panic("an open course has a step left")
+      var later = copy order, world = copy game.world
+      later.advance(edit world)
+      is_working = order.ticks_at_goal > 0 and later != order
+      expect text.contains("keep {step.kind.name} there") == is_working
+      expect text.contains(step.hint) != is_working
+    }
+
+    for _ in 0..10 { player.state.shuffle(lurch) }
+    for _ in 0..ticks_per_second { player.state.tick() }
+  }
 }
