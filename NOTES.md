@@ -15,7 +15,7 @@
 ## Other rules
 - Courses can be served in any order, whichever one is marked. There's no time limit.
 - A course is off the menu as soon as too few of the items that it still needs are aboard.
-- The mug fills, and the pan heats, in a second and a half. Sliding away loses none of that.
+- The mug fills, and the pan heats, in a second and a half. Sliding away loses none of that, though the menu only shows the progress while the item is in place.
 - An item that's already sliding keeps going down to four fifths of its grip.
 - The hem stops an item that hits it at 20 cm a second or less, and holds one that's resting against it on any slope.
 - Beyond a slope of 60%, items slide no faster.

@@ -108,6 +108,10 @@ pub fn Step.is_met_by(self, thing: Item, world: Camp) -> Bool {
     and area.gap(position, thing.kind.radius) <= 0
 }
 
+pub fn Step.is_met_in(self, world: Camp) -> Bool {
+  world.items.any(thing => @is_met_by(thing, world))
+}
+
 fn Step.uses_kind(self, kind: Kind) -> Bool { @kind == kind or @goal == :beside(kind) }
 
 // Food is used up by each step, while one mug or pan does for them all.

@@ -121,9 +121,7 @@ fn draw_straps(edit canvas: Picture, camera: Stage) {
 fn is_pouring(state: App) -> Bool {
   world = state.game.world
   state.game.orders.any(order => {
-    order.next_step() is some(step)
-      and step.goal is :kettle
-      and world.items.any(thing => step.is_met_by(thing, world))
+    order.next_step() is some(step) and step.goal is :kettle and step.is_met_in(world)
   })
 }
 

@@ -36,14 +36,15 @@ pub fn show(state: App) {
 }
 
 fn course_list(state: App) {
+  world = state.game.world
   ui.separator()
   for index, order in state.game.orders {
     title = order.course.title
-    match order.status(state.game.world) {
+    match order.status(world) {
       :served => course_entry("✓ {title}", "served", Style { color: :green })
       :spoiled => course_entry("✗ {title}", "off the menu", Style { color: :red })
-      :open if index == state.selected => course_entry("▶ {title}", progress(order), bold)
-      :open => course_entry("  {title}", progress(order), dim)
+      :open if index == state.selected => course_entry("▶ {title}", progress(order, world), bold)
+      :open => course_entry("  {title}", progress(order, world), dim)
     }
   }
 }
@@ -53,9 +54,9 @@ fn course_entry(heading: Str, detail: Str, style: Style) {
   ui.label("  {detail}", style: Style { ..style, bold: false })
 }
 
-fn progress(order: Order) -> Text {
+fn progress(order: Order, world: Camp) -> Text {
   step = order.next_step() else panic("an open course has a step left")
-  if order.ticks_at_goal == 0 { return step.hint }
+  if order.ticks_at_goal == 0 or not step.is_met_in(world) { return step.hint }
   "keep {step.kind.name} there: {100 * order.ticks_at_goal / step.ticks}%"
 }
 
