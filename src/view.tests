@@ -7,9 +7,9 @@ fn Player.new(seed: u32, size: (Int, Int) = (80, 24)) -> Player {
   Player { state: App.new(seed), session: ui.Session.new(size) }
 }
 
-fn Player.screen(edit self) -> Text {
+fn Player.screen(edit self, has_colors: Bool = true) -> Text {
   @session
-    .render((edit provider) => with ui.View = edit provider { show(edit @state, has_colors: true) })
+    .render((edit provider) => with ui.View = edit provider { show(edit @state, has_colors) })
     .text()
 }
 
@@ -77,6 +77,14 @@ test "the instructions and the menu both fit on 80 by 24" {
   expect player.screen().contains("hold the cot level.") and not player.screen().contains("…")
   player.press(" ")
   expect player.screen().contains("mug under the kettle") and not player.screen().contains("…")
+}
+
+test "the instructions describe the goal as it's drawn, with colors and without" {
+  var player = Player.new(1)
+  expect player.screen().contains("green patch")
+  plain = player.screen(has_colors: false)
+  expect plain.contains(":::") and plain.contains("dotted patch")
+  expect plain.contains("hold the cot level.") and not plain.contains("…")
 }
 
 test "the gauges show which grips the slope has overcome" {
