@@ -87,6 +87,16 @@ test "the instructions describe the goal as it's drawn, with colors and without"
   expect plain.contains("hold the cot level.") and not plain.contains("…")
 }
 
+test "without colors, no screen from waking to the score card relies on one" (seed: u32) {
+  var player = Player.new(seed)
+  for keys in ["", " ", " ", "l".repeat(20) + "j".repeat(20), "h".repeat(40)] {
+    player.press(keys)
+    for _ in 0..5 * ticks_per_second { player.state.tick() }
+    words = player.screen(has_colors: false).words().map(word => Text(word.trim_chars(".")))
+    for color in ["green", "gray", "red", "yellow", "blue", "white"] { expect not words.has(color) }
+  }
+}
+
 test "the gauges show which grips the slope has overcome" {
   var player = Player.new(1)
   player.press("lll")
