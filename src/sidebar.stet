@@ -16,18 +16,21 @@ const slope_per_gauge_cell = 2 * percent
 const bold = Style { bold: true }
 const dim = Style { dim: true }
 
-const instructions: [Str; 5] = [
-  "You and Sam wake on a cot that hangs from one bolt.",
-  "Shuffle to tilt it, and slide each ▼ item to the green patch.",
-  "Oranges roll at once. The pan takes a steep slope. Anything fast jumps the hem.",
-  "When Sam moves, go the other way.",
-  "Sit on the gray + to hold the cot level.",
-]
+fn instructions(has_colors: Bool) -> List<Text> {
+  (patch, mark) = if has_colors { ("green patch", "gray +") } else { ("dotted patch", "+") }
+  [
+    "You and Sam wake on a cot that hangs from one bolt.",
+    "Shuffle to tilt it, and slide each ▼ item to the {patch}.",
+    "Oranges roll at once. The pan takes a steep slope. Anything fast jumps the hem.",
+    "When Sam moves, go the other way.",
+    "Sit on the {mark} to hold the cot level.",
+  ]
+}
 
-pub fn show(state: App) {
+pub fn show(state: App, has_colors: Bool) {
   ui.column(width: :fixed(width), gap: 1, padding: (1, 0), () => {
     if state.phase is :waiting {
-      for paragraph in instructions { ui.text(paragraph) }
+      for paragraph in instructions(has_colors) { ui.text(paragraph) }
     } else {
       ui.column(() => course_list(state))
       ui.column(() => gauges(state.game.world))

@@ -25,7 +25,7 @@ pub fn show(edit state: App, has_colors: Bool) {
       if has_colors { scene.draw(edit frame, state) } else { scene.sketch(edit frame, state) }
     })
 
-    sidebar.show(state)
+    sidebar.show(state, has_colors)
   })
 
   news_line(state)

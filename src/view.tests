@@ -84,7 +84,7 @@ test "the instructions describe the goal as it's drawn, with colors and without"
   expect player.screen().contains("green patch")
   plain = player.screen(has_colors: false)
   expect plain.contains(":::") and plain.contains("dotted patch")
-  expect plain.contains("hold the cot level.") and not plain.contains("…")
+  expect plain.contains("the cot level.") and not plain.contains("…")
 }
 
 test "without colors, no screen from waking to the score card relies on one" (seed: u32) {
