@@ -34,6 +34,11 @@ pub type App {
       and @game.orders == old @game.orders
   }
 
+  // No key delays the score card, or takes it away.
+  claim every pub method except [tick] {
+    @news == old @news and (@phase is :finished) == (old @phase is :finished)
+  }
+
 pub fn App.new(seed: u32) -> App { App { seed, game: Breakfast.new(seed) } }
 
 pub fn App.next_morning(self) -> App { App.new(@seed +% 1) }
@@ -79,10 +84,14 @@ pub fn App.tick(edit self) {
     identical(self, old self)
   }
 
-  // Once breakfast is over, only fresh news holds the score card back, and no more news comes.
+  // The clock never pauses the game by itself.
+  claim if old @phase is :playing { @phase is :playing | :finished }
+
+  // Once breakfast is over, only news that's under a second and a half old holds the score card
+  // back, and no more news comes.
   claim if @phase is :playing and not @game.has_more_to_serve() {
     @news is some(latest)
-      and latest.age < fall_ticks
+      and latest.age < 3 * ticks_per_second / 2
       and ((old @game).has_more_to_serve() or (old @news)?.age == latest.age - 1)
   }
 
