@@ -120,6 +120,7 @@ pub fn Camp.shuffle(edit self, direction: Direction) {
 pub spec fn is_fair_slide(before: Item, after: Item, slope: Vector) -> Bool {
   is_held = before.is_at_rest() and not item.overcomes(slope, before.kind.grip)
   if before.state is not :aboard(_) or is_held { return after == before }
+  if before.is_at_rest() and after.state is :lost { return false }
   after.kind == before.kind and after.state is not :eaten
 }
 
@@ -145,6 +146,13 @@ pub fn Camp.tick(edit self) {
   claim cot.approaches(old @slope.y, @slope.y, (old self).balance().y)
   claim @items.size == old @items.size
   claim every i in 0..@items.size { is_fair_slide((old @items)[i], @items[i], @slope) }
+
+  // An item is at rest just when the tick leaves it where it was.
+  claim every i, thing in @items {
+    if thing.state is :aboard(_) {
+      thing.is_at_rest() == (thing.position() == (old @items)[i].position())
+    }
+  }
 
   // Nothing pushes the player, and nothing hurries Sam or holds Sam up.
   claim @player == old @player and identical(@partner, (old @partner).after_tick())

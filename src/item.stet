@@ -96,6 +96,9 @@ pub fn Item.slide(edit self, slope: Vector, obstacles: [Shape]) {
     }
   }
 
+  // An item that hasn't moved is at rest, so it needs its whole grip to start again.
+  claim if @state is :aboard(_) { @is_at_rest() == (@position() == (old self).position()) }
+
   // However steep the cot is, nothing falls from a standstill.
   claim if (old self).is_at_rest() { @state is :aboard(_) }
 

@@ -98,6 +98,20 @@ test "the cliff stops everything" {
 
 fn post(x: Int, y: Int) -> Shape { Shape { center: from_cm(x, y), radius: 10 * cm } }
 
+test "on any slope, an item is too slow to skip past something in a tick" (
+  kind: Kind,
+  x: i8,
+  y: i8,
+) {
+  var velocity = zero
+  for _ in 0..10 * ticks_per_second {
+    velocity = accelerate(kind, velocity, slope_of(x, y))
+
+    // A step this short can't take its middle from outside the egg to as far as the egg's middle.
+    expect velocity.length() < kind.radius + Kind.egg.radius
+  }
+}
+
 test "an item rolls around something that it hits off center" {
   rolled = after_sliding(Item.new(:orange, zero), slope_of(8, 0), 8, [post(30, 5)])
   expect rolled.position() is some(position) and position.x > 50 * cm and position.y <= -11 * cm
