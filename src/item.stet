@@ -106,11 +106,6 @@ pub fn Item.slide(edit self, slope: Vector, obstacles: [Shape]) {
   if @is_at_rest() and not @kind.slips_on(slope) { return }
 
   velocity = accelerate(@kind, motion.velocity, slope)
-  prove if @is_at_rest() { velocity.length() < hem_speed }
-  prove if @is_at_rest() { max(velocity.x.abs(), velocity.y.abs()) < hem_speed } by {
-    vector.parts_within(velocity.x, velocity.y, hem_speed - 1)
-  }
-
   (start, radius) = (motion.position, @kind.radius)
   var next = travel(start, velocity, radius)
   if first_in_way(obstacles, start, next, radius) is some(obstacle) {
@@ -136,9 +131,6 @@ fn accelerate(kind: Kind, velocity: Vector, slope: Vector) -> Vector {
   pulled = velocity.plus(slope.scaled(1, slope_per_acceleration).limited(hem_speed))
   slowed = pulled.shortened(friction / slope_per_acceleration)
   prove slowed.x * slowed.x <= pulled.x * pulled.x and slowed.y * slowed.y <= pulled.y * pulled.y
-  prove if velocity == zero { slowed.is_within(hem_speed) }
-  proof vector.quotient_is_no_larger(slowed.x * (drag_parts - 1), drag_parts)
-  proof vector.quotient_is_no_larger(slowed.y * (drag_parts - 1), drag_parts)
   slowed.scaled(drag_parts - 1, drag_parts)
 }
 

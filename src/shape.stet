@@ -61,10 +61,10 @@ proof fn bounce_within(velocity: Vector, outward: Vector, push: Int, limit: Size
   // The new velocity before it's rounded, times `square`.
   spec x = velocity.x * square + outward.x * push
   spec y = velocity.y * square + outward.y * push
+
+  // The squared speed goes down by an amount that's never negative.
   prove x * x + y * y == square * square * speed_squared - square * push * (2 * approach - push)
   prove square * push * (2 * approach - push) >= 0
-  prove square * square * speed_squared <= (square * limit) * (square * limit)
-  prove x * x + y * y <= (square * limit) * (square * limit)
   vector.parts_within(x, y, square * limit)
   rounds_within(velocity.x, outward.x * push, square, limit)
   rounds_within(velocity.y, outward.y * push, square, limit)

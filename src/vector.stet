@@ -59,19 +59,14 @@ proof fn scaled_within(vector: Vector, limit: Size, bound: Int) {
   quotient_is_no_larger(vector.y * limit, bound)
   prove (x * x + y * y) * (bound * bound)
     <= (vector.x * vector.x + vector.y * vector.y) * (limit * limit)
-  prove (x * x + y * y) * (bound * bound) <= (bound * bound) * (limit * limit)
 }
 
 pub proof fn parts_within(x: Int, y: Int, limit: Int) {
   require limit >= 0 and x * x + y * y <= limit * limit
   claim x.abs() <= limit and y.abs() <= limit
-
-  prove x * x <= limit * limit and y * y <= limit * limit
-  prove if x.abs() > limit { (x.abs() - limit) * (x.abs() + limit) > 0 }
-  prove if y.abs() > limit { (y.abs() - limit) * (y.abs() + limit) > 0 }
 }
 
-pub proof fn quotient_is_no_larger(number: Int, divisor: Int) {
+proof fn quotient_is_no_larger(number: Int, divisor: Int) {
   require divisor > 0
 
   spec rounded = number / divisor * divisor
