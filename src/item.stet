@@ -55,6 +55,12 @@ pub fn Item.load(self) -> Load {
 
 pub fn Item.is_at_rest(self) -> Bool { @state is :aboard(motion) and motion.velocity == zero }
 
+// Whether it's moving toward an open side faster than the hem can stop.
+pub fn Item.is_too_fast(self) -> Bool {
+  @state is :aboard(motion)
+    and (motion.velocity.x.abs() > hem_speed or motion.velocity.y > hem_speed)
+}
+
 pub fn Item.eat(edit self) {
   require @state is :aboard(_) and @kind.is_food
 

@@ -90,6 +90,30 @@ test "no slope takes an item over a side that it's resting on or sliding along" 
   expect item.state is :aboard(_)
 }
 
+// The speeds are in centimeters a second.
+fn rolling_egg(x: Int, y: Int) -> Item {
+  velocity = from_cm(x, y).scaled(1, ticks_per_second)
+  Item { kind: :egg, state: :aboard(Motion { position: zero, velocity }) }
+}
+
+test "an egg is too fast at 25 cm a second toward an open side, and not at 20" {
+  (x, y) = each((1, 0), (-1, 0), (0, 1), (1, 1), (-1, -1))
+  expect rolling_egg(25 * x, 25 * y).is_too_fast()
+  expect not rolling_egg(20 * x, 20 * y).is_too_fast()
+}
+
+test "an egg isn't too fast toward the cliff, or against the hem" (speed: u8) {
+  expect not rolling_egg(0, -Int(speed)).is_too_fast()
+  expect not after_sliding(Item.new(:egg, from_cm(0, 65)), slope_of(0, speed), 1).is_too_fast()
+}
+
+test "an item is too fast just when some side's hem wouldn't stop it" (x: i8, y: i8) {
+  egg = rolling_egg(x, y)
+  :aboard(motion) = egg.state else panic("it's aboard")
+  hems = [from_cm(115, 0), from_cm(-115, 0), from_cm(0, 65)]
+  expect egg.is_too_fast() == hems.any(at => travel(at, motion.velocity, 5 * cm) is :lost)
+}
+
 test "the cliff stops everything" {
   kind = each(Kind.all)
   stopped = after_sliding(Item.new(kind, zero), slope_of(0, -60), 5)

@@ -1,6 +1,7 @@
 // The picture of the camp: the rigging, the climbers and the items, drawn over the stage.
 import extra/tui { Frame, Style }
 import ./app { App, Fall }
+import ./breakfast { Breakfast }
 import ./camp { Camp }
 import ./cot { half_length, half_width, ticks_per_second }
 import ./menu { kettle_spot, stove_spot }
@@ -16,7 +17,11 @@ const anchor_lift = 23.0
 const kettle_lift = 7.5
 
 // Something that stands on the floor. `lift` is the height of its sprite's middle.
-data Figure { name: Str, sprite: Sprite, position: Vector, lift: F64 }
+data Figure { name: Str, sprite: Sprite, position: Vector, lift: F64, is_in_danger: Bool = false }
+
+fn Figure.caption(self) -> Text {
+  if @is_in_danger { "{@name}!" } else { @name }
+}
 
 pub fn draw(edit frame: Frame, state: App) {
   if frame.columns == 0 or frame.rows == 0 { return }
@@ -29,7 +34,7 @@ pub fn draw(edit frame: Frame, state: App) {
 
   draw_straps(edit canvas, camera)
   stamp(edit canvas, sprites.level_mark, camera.project(world.level_spot()), camera.zoom)
-  for figure in figures(world) {
+  for figure in figures(state.game) {
     stamp(edit canvas, figure.sprite, camera.project(figure.position, figure.lift), camera.zoom)
   }
 
@@ -38,8 +43,11 @@ pub fn draw(edit frame: Frame, state: App) {
   canvas.show(edit frame)
 
   match state.phase {
-    :waiting | :paused => tags.write(edit frame, names(camera, world))
-    :playing => tags.write(edit frame, item_cues(camera, state) + sam_cues(camera, world))
+    :waiting | :paused => tags.write(edit frame, names(camera, state.game))
+    :playing => {
+      cues = danger_cues(camera, state.game) + item_cues(camera, state) + sam_cues(camera, world)
+      tags.write(edit frame, cues)
+    }
     :finished => {}
   }
 }
@@ -61,8 +69,10 @@ pub fn sketch(edit frame: Frame, state: App) {
   // The level mark is no use anywhere but in its true place, so a name may cover it.
   tags.write(edit frame, [Tag { text: "+", center: camera.project(world.level_spot()) }])
 
-  movers =
-    figures(world).map(figure => Tag { text: figure.name, center: camera.project(figure.position) })
+  movers = figures(state.game).map(figure => {
+    Tag { text: figure.caption(), center: camera.project(figure.position) }
+  })
+
   fixtures: List<Tag> = [
     Tag { text: "kettle", center: camera.project(kettle_spot.center, kettle_lift) },
     Tag { text: "stove", center: camera.project(stove_spot.center) },
@@ -78,7 +88,8 @@ fn stamp(edit canvas: Picture, sprite: Sprite, center: Point, zoom: F64) {
 }
 
 // Everything on the floor, in the order to draw it. Items come last, so a climber never hides one.
-fn figures(world: Camp) -> List<Figure> {
+fn figures(game: Breakfast) -> List<Figure> {
+  world = game.world
   player = Figure { name: "you", sprite: sprites.player, position: world.player, lift: 1.0 }
   items = world.items.filter_map(thing => {
     Figure {
@@ -86,6 +97,7 @@ fn figures(world: Camp) -> List<Figure> {
       sprite: sprites.of_item(thing.kind),
       position: try thing.position(),
       lift: 0.5,
+      is_in_danger: thing.is_too_fast() and not game.is_over(),
     }
   })
 
@@ -142,9 +154,9 @@ fn draw_fall(edit canvas: Picture, camera: Stage, fall: Fall) {
   stamp(edit canvas, sprites.of_item(fall.kind), center, camera.zoom / (1.0 + seconds * seconds))
 }
 
-fn names(camera: Stage, world: Camp) -> List<Tag> {
-  movers = figures(world).map(figure => {
-    Tag { text: figure.name, center: camera.project(figure.position, -2.8) }
+fn names(camera: Stage, game: Breakfast) -> List<Tag> {
+  movers = figures(game).map(figure => {
+    Tag { text: figure.caption(), center: camera.project(figure.position, -2.8) }
   })
 
   movers + [
@@ -165,6 +177,12 @@ fn sam_cues(camera: Stage, world: Camp) -> List<Tag> {
   plan = world.partner.plan() else return []
   center = camera.project(world.partner.position)
   [Tag { text: move_cue(plan.move), center, color: 0xFFDD33 }]
+}
+
+fn danger_cues(camera: Stage, game: Breakfast) -> List<Tag> {
+  figures(game).filter(figure => figure.is_in_danger).map(figure => {
+    Tag { text: "!", center: camera.project(figure.position, figure.lift), color: 0xFFDD33 }
+  })
 }
 
 // Points at each item that's wanted.

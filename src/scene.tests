@@ -102,3 +102,37 @@ test "in any play, everything is named in a pause, and without colors all the ti
     if state.phase is :paused { expect_every_name(drawn(state), state.game.world) }
   }
 }
+
+test "each item that's too fast has a !, in play and in a pause, with colors and without" {
+  var state = App.new(u32(each(0..3))), most_marked = 0
+  direction = each(Direction.left, Direction.right, Direction.outward)
+  for _ in 0..12 {
+    for _ in 0..5 {
+      state.shuffle(direction)
+      state.tick()
+    }
+
+    if state.game.is_over() { break }
+    too_fast = state.game.world.items.filter(thing => thing.is_too_fast())
+    most_marked = max(most_marked, too_fast.size)
+    expect drawn(state).count("!") == too_fast.size
+    state.toggle_pause()
+    for text in [drawn(state), sketched(state)] {
+      expect text.count("!") == too_fast.size
+      expect too_fast.all(thing => text.contains("{thing.kind.name}!"))
+    }
+  }
+
+  expect most_marked > 0
+}
+
+test "nothing has a ! once breakfast is over, since it all stands still" {
+  var state = App.new(1)
+  for direction in [Direction.right, :outward] {
+    for _ in 0..20 { state.shuffle(direction) }
+  }
+
+  while not state.game.is_over() { state.tick() }
+  expect state.game.world.items.any(thing => thing.is_too_fast())
+  expect not drawn(state).contains("!") and not sketched(state).contains("!")
+}

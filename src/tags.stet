@@ -2,7 +2,7 @@
 import extra/tui { Frame, Style }
 import ./picture { Point, Rgb, terminal_color, whole }
 
-pub data Tag { text: Str, center: Point, color: Rgb = 0xFFFFFF }
+pub data Tag { text: Text, center: Point, color: Rgb = 0xFFFFFF }
 
 // A run of cells in one row.
 data Place { column: Int, row: Int, width: Size }
