@@ -43,7 +43,11 @@ pub fn draw(edit frame: Frame, state: App) {
   canvas.show(edit frame)
 
   match state.phase {
-    :waiting | :paused => tags.write(edit frame, names(camera, state.game))
+    :waiting => {
+      marks = level_cues(camera, state) + item_cues(camera, state)
+      tags.write(edit frame, marks + names(camera, state.game))
+    }
+    :paused => tags.write(edit frame, names(camera, state.game))
     :playing => {
       cues = danger_cues(camera, state.game) + item_cues(camera, state) + sam_cues(camera, world)
       tags.write(edit frame, cues)
@@ -66,7 +70,7 @@ pub fn sketch(edit frame: Frame, state: App) {
     }
   }
 
-  // The level mark is no use anywhere but in its true place, so a name may cover it.
+  // The level mark is no use anywhere but in its true place, so in play a name may cover it.
   tags.write(edit frame, [Tag { text: "+", center: camera.project(world.level_spot()) }])
 
   movers = figures(state.game).map(figure => {
@@ -77,7 +81,8 @@ pub fn sketch(edit frame: Frame, state: App) {
     Tag { text: "kettle", center: camera.project(kettle_spot.center, kettle_lift) },
     Tag { text: "stove", center: camera.project(stove_spot.center) },
   ]
-  tags.write(edit frame, item_cues(camera, state) + movers + sam_cues(camera, world) + fixtures)
+  marks = level_cues(camera, state) + item_cues(camera, state)
+  tags.write(edit frame, marks + movers + sam_cues(camera, world) + fixtures)
 }
 
 fn stamp(edit canvas: Picture, sprite: Sprite, center: Point, zoom: F64) {
@@ -177,6 +182,12 @@ fn sam_cues(camera: Stage, world: Camp) -> List<Tag> {
   plan = world.partner.plan() else return []
   center = camera.project(world.partner.position)
   [Tag { text: move_cue(plan.move), center, color: 0xFFDD33 }]
+}
+
+// The player starts on the level mark, and would hide it just when the instructions speak of it.
+fn level_cues(camera: Stage, state: App) -> List<Tag> {
+  if state.phase is not :waiting { return [] }
+  [Tag { text: "+", center: camera.project(state.game.world.level_spot()), color: 0x9AA2AE }]
 }
 
 fn danger_cues(camera: Stage, game: Breakfast) -> List<Tag> {

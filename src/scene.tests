@@ -20,6 +20,12 @@ test "everything is named before the game starts" (seed: u32) {
   expect ["you", "Sam", "kettle", "stove"].all(name => text.contains(name))
 }
 
+test "the ▼ and the + that the instructions speak of are there before the game starts" (seed: u32) {
+  for text in [drawn(App.new(seed)), sketched(App.new(seed))] {
+    expect text.count("▼") == 3 and text.count("+") == 1
+  }
+}
+
 test "in play, only the items for the selected course are marked" {
   var state = App.new(1)
   state.toggle_pause()
