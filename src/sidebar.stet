@@ -16,12 +16,14 @@ const slope_per_gauge_cell = 2 * percent
 const bold = Style { bold: true }
 const dim = Style { dim: true }
 
+const egg_tip = "park the egg at the low edge before you tilt hard for the pan."
+
 fn instructions(has_colors: Bool) -> List<Text> {
   (patch, mark) = if has_colors { ("green patch", "gray +") } else { ("dotted patch", "+") }
   [
     "You and Sam wake on a cot that hangs from one bolt.",
     "Shuffle to tilt it, and slide each ▼ item to the {patch}.",
-    "Oranges roll at once. The pan takes a steep slope. Anything fast jumps the hem.",
+    "Oranges roll at once. The pan takes a steep slope. Anything fast jumps the hem, so {egg_tip}",
     "When Sam moves, go the other way.",
     "Sit on the {mark} to hold the cot level.",
   ]

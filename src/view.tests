@@ -79,6 +79,12 @@ test "the instructions and the menu both fit on 80 by 24" {
   expect player.screen().contains("mug under the kettle") and not player.screen().contains("…")
 }
 
+test "the opening screen gives the tip about the egg" {
+  var player = Player.new(1)
+  text = player.screen(has_colors: each(true, false))
+  expect text.contains("park") and text.contains("for the pan.")
+}
+
 test "the instructions describe the goal as it's drawn, with colors and without" {
   var player = Player.new(1)
   expect player.screen().contains("green patch")
