@@ -1,5 +1,5 @@
 // One game: a camp, an order for each course, and the score.
-import ./camp { Camp, Direction }
+import ./camp { Camp, Dawn, Direction }
 import ./cot
 import ./item { Item, Kind }
 import ./menu { Course, Order }
@@ -13,6 +13,7 @@ pub type Breakfast {
   claim @orders.size == Course.all.size and every i, order in @orders { Int(order.course) == i }
 
   claim every method { camp.keeps_account(old @world.items, @world.items) }
+  claim every method { @world.conditions == old @world.conditions }
 
   // Once breakfast is over, everything stands still.
   claim every method { (old self).has_more_to_serve() or identical(self, old self) }
@@ -42,13 +43,13 @@ spec fn has_fall(before: [Item], after: [Item]) -> Bool {
 
 pub data Score { served: List<Course>, dropped: List<Kind> }
 
-pub fn Breakfast.new(seed: u32) -> Breakfast {
+pub fn Breakfast.new(seed: u32, dawn: Dawn = Dawn {}) -> Breakfast {
   claim every thing in result.world.items { thing.is_at_rest() }
   claim every order in result.orders {
     order.steps_done == 0 and order.ticks_at_goal == 0 and order.can_be_served(result.world.items)
   }
 
-  Breakfast { world: Camp.new(seed), orders: Course.all.map(course => Order.new(course)) }
+  Breakfast { world: Camp.new(seed, dawn), orders: Course.all.map(course => Order.new(course)) }
 }
 
 pub spec fn Breakfast.has_more_to_serve(self) -> Bool {
@@ -70,7 +71,8 @@ pub fn Breakfast.shuffle(edit self, direction: Direction) {
 pub fn Breakfast.tick(edit self) {
   // An item at rest neither moves nor falls while its grip holds, though it may be eaten.
   claim every i, before in old @world.items {
-    if before.is_at_rest() and not item.overcomes(@world.slope, before.kind.grip) {
+    if before.is_at_rest()
+        and not item.overcomes(@world.slope, @world.conditions.grip(before.kind)) {
       @world.items[i] == before or @world.items[i].state is :eaten
     }
   }

@@ -2,7 +2,7 @@
 // physical world, and it knows nothing about the menu.
 import random
 import ./cot { Load }
-import ./item { Item, Kind }
+import ./item { Conditions, Item, Kind }
 import ./partner { Partner }
 import ./shape { Shape }
 import ./vector { Vector, cm, from_cm, zero }
@@ -41,11 +41,15 @@ pub type Camp {
   pub readonly partner: Partner,
   pub readonly items: List<Item>,
   pub readonly slope: Vector,
+  pub readonly conditions: Conditions,
 }
   claim cot.contains(@player)
 
   // No item appears, vanishes or turns into another, and what's eaten or lost stays so.
   claim every method { keeps_account(old @items, @items) }
+
+  // The weights and the grips stay the same all morning.
+  claim every method { @conditions == old @conditions }
 
 pub spec fn keeps_account(before: [Item], after: [Item]) -> Bool {
   after.size == before.size and every i in 0..before.size {
@@ -53,8 +57,11 @@ pub spec fn keeps_account(before: [Item], after: [Item]) -> Bool {
   }
 }
 
+// How a morning begins. The defaults are a single morning's.
+pub data Dawn { conditions: Conditions = item.usual }
+
 // The player starts at the spot that holds the cot level.
-pub fn Camp.new(seed: u32) -> Camp {
+pub fn Camp.new(seed: u32, dawn: Dawn = Dawn {}) -> Camp {
   claim result.items.size == provisions.size
   claim every i, thing in result.items { thing.kind == provisions[i] and thing.is_at_rest() }
 
@@ -64,11 +71,15 @@ pub fn Camp.new(seed: u32) -> Camp {
     Item.new(provisions[i], from_cm(places[i].0, places[i].1))
   })
 
-  Camp.with_items(items, Partner.new(rng))
+  Camp.with_items(items, Partner.new(rng), dawn.conditions)
 }
 
-pub fn Camp.with_items(take items: List<Item>, take sleeper: Partner) -> Camp {
-  var camp = Camp { player: zero, partner: sleeper, items, slope: zero }
+pub fn Camp.with_items(
+  take items: List<Item>,
+  take sleeper: Partner,
+  conditions: Conditions = item.usual,
+) -> Camp {
+  var camp = Camp { player: zero, partner: sleeper, items, slope: zero, conditions }
   camp.player = cot.confine(camp.level_spot(), player_radius)
   camp
 }
@@ -79,7 +90,7 @@ pub fn Camp.player_shape(self) -> Shape { Shape { center: @player, radius: playe
 pub fn Camp.level_spot(self) -> Vector { cot.moment(@other_loads()).scaled(-1, player_grams) }
 
 fn Camp.other_loads(self) -> List<Load> {
-  @items.map(thing => thing.load()) + [@partner.load(), stove]
+  @items.map(thing => thing.load(@conditions)) + [@partner.load(), stove]
 }
 
 // The weight of everything aboard, each part times `measure` of its position.
@@ -88,7 +99,8 @@ spec fn Camp.weighted(self, measure: fn(Vector) -> Int) -> Int {
     + partner.grams * measure(@partner.position)
     + stove.grams * measure(stove.position)
     + @items.sum(thing => {
-      if thing.state is :aboard(motion) { thing.kind.grams * measure(motion.position) } else { 0 }
+      grams = if thing.kind is :water { @conditions.water_grams } else { thing.kind.grams }
+      if thing.state is :aboard(motion) { grams * measure(motion.position) } else { 0 }
     })
 }
 
@@ -117,8 +129,13 @@ pub fn Camp.shuffle(edit self, direction: Direction) {
 }
 
 // What a tick that ends on this slope may do to an item.
-pub spec fn is_fair_slide(before: Item, after: Item, slope: Vector) -> Bool {
-  is_held = before.is_at_rest() and not item.overcomes(slope, before.kind.grip)
+pub spec fn is_fair_slide(
+  before: Item,
+  after: Item,
+  slope: Vector,
+  conditions: Conditions,
+) -> Bool {
+  is_held = before.is_at_rest() and not item.overcomes(slope, conditions.grip(before.kind))
   if before.state is not :aboard(_) or is_held { return after == before }
   if before.is_at_rest() and after.state is :lost { return false }
   after.kind == before.kind and after.state is not :eaten
@@ -145,7 +162,9 @@ pub fn Camp.tick(edit self) {
   claim cot.approaches(old @slope.x, @slope.x, (old self).balance().x)
   claim cot.approaches(old @slope.y, @slope.y, (old self).balance().y)
   claim @items.size == old @items.size
-  claim every i in 0..@items.size { is_fair_slide((old @items)[i], @items[i], @slope) }
+  claim every i in 0..@items.size {
+    is_fair_slide((old @items)[i], @items[i], @slope, @conditions)
+  }
 
   // An item is at rest just when the tick leaves it where it was.
   claim every i, thing in @items {
@@ -172,7 +191,7 @@ pub fn Camp.tick(edit self) {
   for index in 0..@items.size {
     spec before = @items[index]
     obstacles = @obstacles_for(index)
-    @items[index].slide(@slope, obstacles)
+    @items[index].slide(@slope, obstacles, @conditions)
     prove every i, other in @items {
       if i != index and collide(@items[index], other) { collide(before, other) }
     }

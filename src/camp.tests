@@ -6,8 +6,10 @@ fn Camp.wait(edit self, seconds: Int) {
 
 fn camp_with(take items: List<Item>) -> Camp { Camp.with_items(items, Partner.new(random.new(1))) }
 
+const hard_dawn = Dawn { conditions: Conditions { is_frosty: true, water_grams: 2000 } }
+
 test "the morning starts level, with everything apart and still" (seed: u32) {
-  var camp = Camp.new(seed)
+  var camp = Camp.new(seed, each(Dawn {}, hard_dawn))
   for index, thing in camp.items {
     position = thing.position() else panic("it isn't aboard")
     expect camp.obstacles_for(index).all(other => other.gap(position, thing.kind.radius) > 0)
@@ -41,7 +43,7 @@ test "from the start, there's room to slide the mug toward Sam, and the pan any 
   var camp = Camp.new(seed)
   for _ in 0..50 { camp.shuffle(direction) }
   kind: Kind = if direction is :left { :mug } else { :pan }
-  expect kind.slips_on(camp.balance())
+  expect kind.slips_on(camp.balance(), item.usual)
 }
 
 test "Sam's first move tilts the cot" {
@@ -126,7 +128,8 @@ fn model_balance(camp: Camp) -> (F64, F64) {
   ]
   for thing in camp.items {
     if thing.state is :aboard(motion) {
-      masses.push((F64(thing.kind.grams) / 1e3, motion.position))
+      grams = if thing.kind is :water { camp.conditions.water_grams } else { thing.kind.grams }
+      masses.push((F64(grams) / 1e3, motion.position))
     }
   }
 
@@ -144,7 +147,7 @@ test "in any play, the balance matches a model and no two items overlap" (
   seed: u32,
   moves: [Direction; 12],
 ) {
-  var camp = Camp.new(seed)
+  var camp = Camp.new(seed, each(Dawn {}, hard_dawn))
   for direction in moves {
     for _ in 0..5 { camp.shuffle(direction) }
     camp.wait(1)
@@ -169,7 +172,8 @@ test "in any play, an item with room around it moves as it would alone on that s
   seed: u32,
   moves: [Direction; 6],
 ) {
-  var camp = Camp.new(seed)
+  dawn = each(Dawn {}, hard_dawn)
+  var camp = Camp.new(seed, dawn)
   for direction in moves {
     for _ in 0..ticks_per_second {
       camp.shuffle(direction)
@@ -178,7 +182,7 @@ test "in any play, an item with room around it moves as it would alone on that s
       for index, thing in before.items {
         if not before.has_room_around(index) { continue }
         var alone = copy thing
-        alone.slide(camp.slope, [])
+        alone.slide(camp.slope, [], dawn.conditions)
         expect camp.items[index] == alone
       }
     }

@@ -29,5 +29,5 @@ fn wanted_slope(world: Camp, step: Step) -> Vector? {
   if area.gap(position, step.kind.radius) < 0 { return none }
 
   way = area.center.minus(position)
-  way.scaled(step.kind.grip + 3 * percent, way.length())
+  way.scaled(world.conditions.grip(step.kind) + 3 * percent, way.length())
 }

@@ -3,7 +3,8 @@ import ./cot { Load, percent, ticks_per_second }
 import ./shape { Shape }
 import ./vector { Vector, cm, zero }
 
-// `grip` is the steepest slope on which the item stays at rest.
+// `grip` is the steepest slope on which the item stays at rest. These are the usual weights and
+// grips, so the rules take theirs from the day's `Conditions`.
 pub table Kind | grams: Size | grip: Size   | radius: Size | is_food: Bool {
   orange       | 250         | 2 * percent  | 6 * cm       | true
   egg          | 60          | 5 * percent  | 5 * cm       | true
@@ -12,6 +13,21 @@ pub table Kind | grams: Size | grip: Size   | radius: Size | is_food: Bool {
   water        | 8000        | 14 * percent | 9 * cm       | false
   bread        | 500         | 16 * percent | 9 * cm       | true
   pan          | 2500        | 20 * percent | 11 * cm      | false
+}
+
+// What a day does to the items. The defaults are a single morning's.
+pub data Conditions { is_frosty: Bool = false, water_grams: Size = Kind.water.grams }
+
+pub const usual = Conditions {}
+
+pub fn Conditions.grip(self, kind: Kind) -> Size {
+  claim kind.grip == if @is_frosty { 2 * result } else { result }
+
+  if @is_frosty { kind.grip / 2 } else { kind.grip }
+}
+
+pub fn Conditions.grams(self, kind: Kind) -> Size {
+  if kind is :water { @water_grams } else { kind.grams }
 }
 
 // Velocities are in micrometers a tick.
@@ -48,9 +64,9 @@ pub spec fn Item.overlaps(self, outline: Shape) -> Bool {
   @state is :aboard(motion) and outline.overlaps(motion.position, @kind.radius)
 }
 
-pub fn Item.load(self) -> Load {
+pub fn Item.load(self, conditions: Conditions) -> Load {
   :aboard(motion) = @state else return Load { grams: 0, position: zero }
-  Load { grams: @kind.grams, position: motion.position }
+  Load { grams: conditions.grams(@kind), position: motion.position }
 }
 
 pub fn Item.is_at_rest(self) -> Bool { @state is :aboard(motion) and motion.velocity == zero }
@@ -71,10 +87,11 @@ pub spec fn overcomes(slope: Vector, grip: Int) -> Bool {
   slope.x * slope.x + slope.y * slope.y > grip * grip
 }
 
-pub fn Kind.slips_on(self, slope: Vector) -> Bool {
-  claim result == overcomes(slope, @grip)
+pub fn Kind.slips_on(self, slope: Vector, conditions: Conditions) -> Bool {
+  claim result == overcomes(slope, conditions.grip(self))
 
-  slope.dot(slope) > @grip * @grip
+  grip = conditions.grip(self)
+  slope.dot(slope) > grip * grip
 }
 
 // Whether a tick at this velocity reaches past an open side, at more than the hem can stop.
@@ -85,18 +102,19 @@ spec fn jumps_hem(start: Vector, velocity: Vector, radius: Int) -> Bool {
 
 // Moves the item for one tick. It glances off the first obstacle in its way, and stops if that
 // doesn't get it clear.
-pub fn Item.slide(edit self, slope: Vector, obstacles: [Shape]) {
+pub fn Item.slide(edit self, slope: Vector, obstacles: [Shape], conditions: Conditions) {
+  spec grip = conditions.grip(old @kind)
   claim @kind == old @kind
   claim (@state is :eaten) == (old @state is :eaten)
   claim if old @state is not :aboard(_) { self == old self }
-  claim if (old self).is_at_rest() and not overcomes(slope, @kind.grip) { self == old self }
+  claim if (old self).is_at_rest() and not overcomes(slope, grip) { self == old self }
   claim every obstacle in obstacles {
     if @overlaps(obstacle) { (old self).overlaps(obstacle) }
   }
 
   // It only falls by jumping the hem, either straight away or as it glances off something.
   claim if old @state is :aboard(was) and @state is :lost {
-    straight = accelerate(@kind, was.velocity, slope)
+    straight = accelerate(grip, was.velocity, slope)
     jumps_hem(was.position, straight, @kind.radius) or any obstacle in obstacles {
       jumps_hem(was.position, obstacle.deflect(was.position, straight), @kind.radius)
     }
@@ -109,9 +127,9 @@ pub fn Item.slide(edit self, slope: Vector, obstacles: [Shape]) {
   claim if (old self).is_at_rest() { @state is :aboard(_) }
 
   :aboard(motion) = @state else return
-  if @is_at_rest() and not @kind.slips_on(slope) { return }
+  if @is_at_rest() and not @kind.slips_on(slope, conditions) { return }
 
-  velocity = accelerate(@kind, motion.velocity, slope)
+  velocity = accelerate(conditions.grip(@kind), motion.velocity, slope)
   (start, radius) = (motion.position, @kind.radius)
   var next = travel(start, velocity, radius)
   if first_in_way(obstacles, start, next, radius) is some(obstacle) {
@@ -127,11 +145,11 @@ fn first_in_way(obstacles: [Shape], start: Vector, next: State, radius: Size) ->
   obstacles.first_where(obstacle => obstacle.blocks(start, motion.position, radius))
 }
 
-fn accelerate(kind: Kind, velocity: Vector, slope: Vector) -> Vector {
+fn accelerate(grip: Size, velocity: Vector, slope: Vector) -> Vector {
   claim if velocity == zero { result.is_within(hem_speed - 1) }
 
   // It takes less slope to keep an item sliding than to start it.
-  friction = kind.grip * 4 / 5
+  friction = grip * 4 / 5
 
   // One tick's pull is never more than the hem can stop, or it would tip a parked item over.
   pulled = velocity.plus(slope.scaled(1, slope_per_acceleration).limited(hem_speed))

@@ -2,8 +2,16 @@ import ./vector { from_cm }
 
 fn slope_of(x: Int, y: Int) -> Vector { Vector { x: x * percent, y: y * percent } }
 
-fn after_sliding(take item: Item, slope: Vector, seconds: Int, obstacles: [Shape] = []) -> Item {
-  for _ in 0..seconds * ticks_per_second { item.slide(slope, obstacles) }
+const frost = Conditions { is_frosty: true }
+
+fn after_sliding(
+  take item: Item,
+  slope: Vector,
+  seconds: Int,
+  obstacles: [Shape] = [],
+  conditions: Conditions = usual,
+) -> Item {
+  for _ in 0..seconds * ticks_per_second { item.slide(slope, obstacles, conditions) }
   item
 }
 
@@ -11,24 +19,25 @@ test "each item holds at exactly its grip, and starts downhill just beyond it" {
   kind = each(Kind.all)
   (x, y) = each((1, 0), (-1, 0), (0, 1), (0, -1))
   downhill = Vector { x, y }
+  (conditions, grip) = each((usual, kind.grip), (frost, kind.grip / 2))
   var item = Item.new(kind, zero)
-  item.slide(downhill.scaled(kind.grip, 1), [])
+  item.slide(downhill.scaled(grip, 1), [], conditions)
   expect item == Item.new(kind, zero)
 
-  item.slide(downhill.scaled(kind.grip + 1, 1), [])
+  item.slide(downhill.scaled(grip + 1, 1), [], conditions)
   expect item.position() is some(position) and position.dot(downhill) > 0
 }
 
 test "a free item starts just when the whole slope beats its grip" (kind: Kind, x: i8, y: i8) {
   slope = Vector { x: Int(x) * 2000, y: Int(y) * 2000 }
   var item = Item.new(kind, zero)
-  item.slide(slope, [])
+  item.slide(slope, [], usual)
   expect (item.position() != zero) == (F64(slope.x).hypot(F64(slope.y)) > F64(kind.grip))
 }
 
 test "an orange rolls at the slightest slope, and the pan needs a steep one" {
-  expect Kind.all.filter(kind => kind.slips_on(slope_of(3, 0))) == [Kind.orange]
-  expect Kind.all.filter(kind => not kind.slips_on(slope_of(19, 0))) == [Kind.pan]
+  expect Kind.all.filter(kind => kind.slips_on(slope_of(3, 0), usual)) == [Kind.orange]
+  expect Kind.all.filter(kind => not kind.slips_on(slope_of(19, 0), usual)) == [Kind.pan]
 }
 
 test "a sliding item keeps going on a slope that wouldn't start it, and stops on the level" {
@@ -42,10 +51,12 @@ test "a sliding item keeps going just above four fifths of its grip, and stops a
 
   // Each of these is five units long.
   (x, y) = each((5, 0), (-5, 0), (0, 5), (0, -5), (3, 4), (-4, -3))
-  at_grip = Vector { x, y }.scaled(kind.grip, 5)
-  started = after_sliding(Item.new(kind, zero), at_grip.scaled(11, 10), 1)
-  expect after_sliding(started, at_grip.scaled(80, 100), 5).is_at_rest()
-  expect after_sliding(started, at_grip.scaled(82, 100), 10).state is :aboard(motion)
+  (conditions, grip) = each((usual, kind.grip), (frost, kind.grip / 2))
+  at_grip = Vector { x, y }.scaled(grip, 5)
+  started = after_sliding(Item.new(kind, zero), at_grip.scaled(11, 10), 1, [], conditions)
+  expect after_sliding(started, at_grip.scaled(80, 100), 5, [], conditions).is_at_rest()
+  expect after_sliding(started, at_grip.scaled(82, 100), 10, [], conditions).state
+      is :aboard(motion)
     and motion.velocity.dot(at_grip) > 0
 }
 
@@ -86,7 +97,7 @@ test "no slope takes an item over a side that it's resting on or sliding along" 
   at_hem = cot.confine(from_cm(120 * x, 70 * y), kind.radius)
   velocity = Vector { x: y, y: x }.scaled(Int(speed) * 500, 1)
   var item = Item { kind, state: :aboard(Motion { position: at_hem, velocity }) }
-  item.slide(Vector { x, y }.scaled(Int(steepness) * percent, 1), [])
+  item.slide(Vector { x, y }.scaled(Int(steepness) * percent, 1), [], each(usual, frost))
   expect item.state is :aboard(_)
 }
 
@@ -127,9 +138,10 @@ test "on any slope, an item is too slow to skip past something in a tick" (
   x: i8,
   y: i8,
 ) {
+  grip = each(usual, frost).grip(kind)
   var velocity = zero
   for _ in 0..10 * ticks_per_second {
-    velocity = accelerate(kind, velocity, slope_of(x, y))
+    velocity = accelerate(grip, velocity, slope_of(x, y))
 
     // A step this short can't take its middle from outside the egg to as far as the egg's middle.
     expect velocity.length() < kind.radius + Kind.egg.radius

@@ -154,6 +154,7 @@ pub fn Order.status(self, world: Camp) -> Status {
 // Whether the camp is the same, except that some food aboard may have been eaten.
 pub spec fn only_eats(before: Camp, after: Camp) -> Bool {
   after.slope == before.slope
+    and after.conditions == before.conditions
     and after.player == before.player
     and identical(after.partner, before.partner)
     and camp.keeps_account(before.items, after.items)

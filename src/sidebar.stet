@@ -88,15 +88,16 @@ fn gauge(world: Camp, kind: Kind) -> Run {
     return Run { text: fates.join(", "), style: dim }
   }
 
-  cells = kind.grip.ceil_div(slope_per_gauge_cell)
-  if kind.slips_on(world.slope) {
+  grip = world.conditions.grip(kind)
+  cells = grip.ceil_div(slope_per_gauge_cell)
+  if kind.slips_on(world.slope, world.conditions) {
     return Run {
       text: "{"■".repeat(cells)} {downhill_arrow(world.slope)}",
       style: Style { color: :yellow },
     }
   }
 
-  filled = cells * world.slope.length() / kind.grip
+  filled = cells * world.slope.length() / grip
   Run { text: "■".repeat(filled) + "·".repeat(cells - filled) }
 }
 
