@@ -3,7 +3,7 @@
 import random
 import ./cot { Load }
 import ./item { Conditions, Item, Kind }
-import ./partner { Partner }
+import ./partner { Pace, Partner }
 import ./shape { Shape }
 import ./vector { Vector, cm, from_cm, zero }
 
@@ -58,7 +58,7 @@ pub spec fn keeps_account(before: [Item], after: [Item]) -> Bool {
 }
 
 // How a morning begins. The defaults are a single morning's.
-pub data Dawn { conditions: Conditions = item.usual }
+pub data Dawn { conditions: Conditions = item.usual, pace: Pace = Pace {} }
 
 // The player starts at the spot that holds the cot level.
 pub fn Camp.new(seed: u32, dawn: Dawn = Dawn {}) -> Camp {
@@ -71,7 +71,7 @@ pub fn Camp.new(seed: u32, dawn: Dawn = Dawn {}) -> Camp {
     Item.new(provisions[i], from_cm(places[i].0, places[i].1))
   })
 
-  Camp.with_items(items, Partner.new(rng), dawn.conditions)
+  Camp.with_items(items, Partner.new(rng, dawn.pace), dawn.conditions)
 }
 
 pub fn Camp.with_items(

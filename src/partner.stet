@@ -16,8 +16,14 @@ const back_limit = -28 * cm
 const front_limit = 48 * cm
 
 const speed = 20 * cm / ticks_per_second
-pub const warning_ticks = 2 * ticks_per_second
-const first_rest_ticks = 8 * ticks_per_second
+const first_rest_seconds = 8
+
+// How restless Sam is. The defaults are a single morning's.
+pub data Pace { seconds_less_rest: Size = 0, warning_seconds: Size = 2 }
+
+fn Pace.rest(self, usual_seconds: Int) -> Activity {
+  :resting(max(usual_seconds - @seconds_less_rest, 1) * ticks_per_second)
+}
 
 pub type Move = roll_in | roll_out | sit_up | lie_down
 
@@ -28,6 +34,7 @@ pub type Activity = resting(ticks_left: Size) | stirring(Plan, ticks_left: Size)
 pub type Partner {
   pub readonly position: Vector,  // the center of mass
   pub readonly activity: Activity,
+  pub readonly pace: Pace,
   rng: random.Rng,
 }
   claim is_in_range(@position)
@@ -37,8 +44,13 @@ spec fn is_in_range(position: Vector) -> Bool {
   sitting_x <= position.x <= lying_x and back_limit <= position.y <= front_limit
 }
 
-pub fn Partner.new(take rng: random.Rng) -> Partner {
-  Partner { position: Vector { x: lying_x, y: 0 }, activity: :resting(first_rest_ticks), rng }
+pub fn Partner.new(take rng: random.Rng, pace: Pace = Pace {}) -> Partner {
+  Partner {
+    position: Vector { x: lying_x, y: 0 },
+    activity: pace.rest(first_rest_seconds),
+    pace,
+    rng,
+  }
 }
 
 pub fn Partner.is_sitting(self) -> Bool { @position.x == sitting_x }
@@ -75,7 +87,7 @@ pub fn Partner.plan(self) -> Plan? {
 pub fn Partner.tick(edit self) {
   match @activity {
     :resting(left) if left > 1 => @activity = :resting(left - 1)
-    :resting(_) => @activity = :stirring(@choose_plan(), warning_ticks)
+    :resting(_) => @activity = :stirring(@choose_plan(), @pace.warning_seconds * ticks_per_second)
     :stirring(plan, left) if left > 1 => @activity = :stirring(plan, left - 1)
     :stirring(plan, _) => @activity = :moving(plan)
     :moving(plan) => @move_toward(plan.destination)
@@ -92,7 +104,7 @@ fn Partner.move_toward(edit self, destination: Vector) {
   proved require is_in_range(destination)
 
   @position = destination.plus(@position.minus(destination).shortened(speed))
-  if @position == destination { @activity = :resting(@rng.between(4, 9) * ticks_per_second) }
+  if @position == destination { @activity = @pace.rest(@rng.between(4, 9)) }
 }
 
 fn Partner.choose_plan(edit self) -> Plan {

@@ -45,3 +45,32 @@ test "Sam makes every kind of move, and each goes the way that it says" {
 
   expect seen.size == Move.all.size
 }
+
+// Plays one rest, warning and move. Returns the ticks that the first two took, and the move.
+fn Partner.time_next_move(edit self) -> (Int, Int, Plan?) {
+  var rest = 0, warning = 0
+  while @activity is :resting(_) {
+    @tick()
+    rest += 1
+  }
+
+  plan = @plan()
+  while @activity is :stirring(_, _) {
+    @tick()
+    warning += 1
+  }
+
+  while @activity is :moving(_) { @tick() }
+  (rest, warning, plan)
+}
+
+test "a restless Sam makes the same moves after shorter rests, of a second at least" (seed: u32) {
+  pace = Pace { seconds_less_rest: each(0..5), warning_seconds: each(1, 2) }
+  var calm = Partner.new(random.new(seed)), restless = Partner.new(random.new(seed), pace)
+  for _ in 0..10 {
+    (usual_rest, _, usual_plan) = calm.time_next_move()
+    (rest, warning, plan) = restless.time_next_move()
+    expect rest == max(usual_rest - 20 * pace.seconds_less_rest, 20)
+    expect warning == 20 * pace.warning_seconds and plan == usual_plan
+  }
+}
