@@ -46,10 +46,15 @@ pub data Score { served: List<Course>, dropped: List<Kind> }
 pub fn Breakfast.new(seed: u32, dawn: Dawn = Dawn {}) -> Breakfast {
   claim every thing in result.world.items { thing.is_at_rest() }
   claim every order in result.orders {
-    order.steps_done == 0 and order.ticks_at_goal == 0 and order.can_be_served(result.world.items)
+    order.steps_done == 0
+      and order.ticks_at_goal == 0
+      and order.can_be_served(result.world.items) == order.course.can_be_made_from(dawn.spread)
   }
 
-  Breakfast { world: Camp.new(seed, dawn), orders: Course.all.map(course => Order.new(course)) }
+  // The kettle is filled at dawn, so a later fall of the water doesn't matter.
+  is_kettle_full = dawn.spread.count(:water) > 0
+  orders = Course.all.map(course => Order.new(course, is_kettle_full))
+  Breakfast { world: Camp.new(seed, dawn), orders }
 }
 
 pub spec fn Breakfast.has_more_to_serve(self) -> Bool {

@@ -2,6 +2,7 @@ import random
 import ./cook
 import ./cot { ticks_per_second }
 import ./partner { Partner }
+import ./stock { Stock }
 import ./vector { from_cm }
 
 // Sam's head is at (-26, 0).
@@ -10,8 +11,11 @@ fn game_with(things: [(Kind, Int, Int)]) -> Breakfast {
   Breakfast { ..Breakfast.new(1), world: Camp.with_items(items, Partner.new(random.new(1))) }
 }
 
-fn cooked(seed: u32) -> Breakfast {
-  var game = Breakfast.new(seed)
+fn cooked(seed: u32, dawn: Dawn = Dawn {}) -> Breakfast {
+  finished_by_cook(Breakfast.new(seed, dawn))
+}
+
+fn finished_by_cook(take game: Breakfast) -> Breakfast {
   while not game.is_over() and game.ticks < 300 * ticks_per_second {
     if cook.choose_direction(game) is some(direction) { game.shuffle(direction) }
     for _ in 0..cook.ticks_per_key { game.tick() }
@@ -74,6 +78,22 @@ test "breakfast goes on for any one course, and is over if that lacks anything" 
 
   things.remove(each(0..things.size))
   expect game_with(things).is_over()
+}
+
+test "with no water at dawn, breakfast ends when the other three courses are served or off" {
+  spread = Stock.of(kind => if kind is :water { 0 } else { camp.full_spread.count(kind) })
+  game = cooked(3, Dawn { spread })
+  expect game.is_over() and game.score().served == [Course.fruit, :toast, :fry_up]
+  expect not game.score().dropped.has(:water)
+}
+
+test "Tea can still be served after the water has fallen" {
+  // The mug is parked, or the lunge that throws the water off would take it too.
+  var game = game_with([(:water, 60, -30), (:mug, 113, -60)])
+  for _ in 0..20 { game.shuffle(:right) }
+  while game.score().dropped.is_empty() { game.tick() }
+  expect game.score().dropped == [Kind.water] and game.orders[1].ticks_at_goal == 0
+  expect finished_by_cook(game).score() == Score { served: [:tea], dropped: [:water] }
 }
 
 test "all four courses can make progress in the same tick" {

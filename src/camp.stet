@@ -5,6 +5,7 @@ import ./cot { Load }
 import ./item { Conditions, Item, Kind }
 import ./partner { Pace, Partner }
 import ./shape { Shape }
+import ./stock { Stock }
 import ./vector { Vector, cm, from_cm, zero }
 
 pub const player_grams = 75_000
@@ -22,6 +23,8 @@ pub table Direction | x: Int | y: Int {
 }
 
 const provisions: [Kind; 9] = [:orange, :orange, :orange, :egg, :mug, :jam, :water, :bread, :pan]
+
+pub const full_spread = Stock.of(kind => provisions.count(other => other == kind))
 
 // The provisions are dealt onto these places, which are in centimeters.
 const starting_places = [
@@ -58,18 +61,30 @@ pub spec fn keeps_account(before: [Item], after: [Item]) -> Bool {
 }
 
 // How a morning begins. The defaults are a single morning's.
-pub data Dawn { conditions: Conditions = item.usual, pace: Pace = Pace {} }
+pub data Dawn {
+  spread: Stock = full_spread,
+  conditions: Conditions = item.usual,
+  pace: Pace = Pace {},
+}
 
-// The player starts at the spot that holds the cot level.
+// The player starts at the spot that holds the cot level. The place of a missing item stays empty.
 pub fn Camp.new(seed: u32, dawn: Dawn = Dawn {}) -> Camp {
-  claim result.items.size == provisions.size
-  claim every i, thing in result.items { thing.kind == provisions[i] and thing.is_at_rest() }
+  claim every thing in result.items { thing.is_at_rest() }
+  claim every kind: Kind {
+    result.items.count(thing => thing.kind == kind)
+      == min(dawn.spread.count(kind), full_spread.count(kind))
+  }
+
+  claim result.conditions == dawn.conditions and result.partner.pace == dawn.pace
 
   var rng = random.new(seed), places = starting_places
   rng.shuffle(edit places)
-  items = List.filled_by(provisions.size, i => {
-    Item.new(provisions[i], from_cm(places[i].0, places[i].1))
-  })
+  var items = List<Item>()
+  for i, kind in provisions {
+    if items.count(thing => thing.kind == kind) < dawn.spread.count(kind) {
+      items.push(Item.new(kind, from_cm(places[i].0, places[i].1)))
+    }
+  }
 
   Camp.with_items(items, Partner.new(rng, dawn.pace), dawn.conditions)
 }

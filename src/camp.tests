@@ -19,6 +19,17 @@ test "the morning starts level, with everything apart and still" (seed: u32) {
   expect camp.slope == zero and camp.items == Camp.new(seed).items
 }
 
+test "with some things missing, the rest are in their usual places, and it's level" (
+  seed: u32,
+  counts: [u8; 7],
+) {
+  spread = Stock.of(kind => Int(counts[Int(kind)]) % (full_spread.count(kind) + 1))
+  var camp = Camp.new(seed, Dawn { ..hard_dawn, spread })
+  camp.wait(5)
+  expect camp.slope == zero and camp.items.all(thing => Camp.new(seed).items.has(thing))
+  expect Stock.of(kind => camp.items.count(thing => thing.kind == kind)) == spread
+}
+
 test "the cot tilts the way that the player shuffles" {
   direction = each(Direction.all)
   var camp = camp_with([])

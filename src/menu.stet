@@ -5,6 +5,7 @@ import ./camp { Camp }
 import ./cot { ticks_per_second }
 import ./item { Item, Kind }
 import ./shape { Shape }
+import ./stock { Stock }
 import ./vector { cm, from_cm }
 
 pub type Goal = sam | kettle | stove | beside(Kind)
@@ -123,14 +124,17 @@ fn has_enough(world: Camp, steps: [Step], kind: Kind) -> Bool {
 
 pub type Status = open | served | spoiled
 
-// A course, and how far along it is.
+// A course, and how far along it is. It lacks water if it needs some and the kettle is dry.
 pub type Order {
   pub readonly course: Course,
   pub readonly steps_done: Size = 0,
   pub readonly ticks_at_goal: Size = 0,
+  pub readonly lacks_water: Bool = false,
 }
 
-pub fn Order.new(course: Course) -> Order { Order { course } }
+pub fn Order.new(course: Course, is_kettle_full: Bool = true) -> Order {
+  Order { course, lacks_water: course is :tea and not is_kettle_full }
+}
 
 // Returns none once the course is served.
 pub fn Order.next_step(self) -> Step? { @course.steps().get(@steps_done) }
@@ -147,8 +151,17 @@ pub fn Order.status(self, world: Camp) -> Status {
 
   if @is_served() { return :served }
 
+  if @shortages(world).is_empty() { :open } else { :spoiled }
+}
+
+// What there's too little of to finish the course.
+pub fn Order.shortages(self, world: Camp) -> List<Kind> {
+  require not @is_served()
+
   steps = @course.steps()
-  if Kind.all.all(kind => has_enough(world, steps[@steps_done..], kind)) { :open } else { :spoiled }
+  Kind.all.filter(kind => {
+    (kind is :water and @lacks_water) or not has_enough(world, steps[@steps_done..], kind)
+  })
 }
 
 // Whether the camp is the same, except that some food aboard may have been eaten.

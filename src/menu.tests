@@ -92,3 +92,16 @@ test "a course stays open while there's just enough for it" {
   expect Order { course: :fruit, steps_done: 1 }.status(camp_with([(:orange, 50, 0)])) == :open
   expect Order.new(:tea).status(camp_with([(:mug, 50, 0)])) == :open
 }
+
+test "a dry kettle takes Tea off the menu, and no other course" {
+  var world = Camp.new(1), pouring = camp_with([(:mug, 28, -42)])
+  for course in Course.all {
+    status = Order.new(course, is_kettle_full: false).status(world)
+    expect status == if course is :tea { Status.spoiled } else { Status.open }
+  }
+
+  var order = Order.new(:tea, is_kettle_full: false)
+  order.advance(edit pouring)
+  expect order.ticks_at_goal == 0 and order.shortages(pouring) == [Kind.water]
+  expect order.shortages(camp_with([])) == [Kind.mug, :water]
+}

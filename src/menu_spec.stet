@@ -12,11 +12,21 @@ pub spec fn count_aboard(items: [Item], kind: Kind) -> Int {
 
 // Whether the course is unfinished, and all that it still needs is aboard.
 pub spec fn Order.can_be_served(self, items: [Item]) -> Bool {
-  @steps_left() > 0 and match @course {
+  @steps_left() > 0 and not @lacks_water and match @course {
     :fruit => count_aboard(items, :orange) >= @steps_left()
     :tea => count_aboard(items, :mug) > 0
     :toast => count_aboard(items, :jam) > 0 and count_aboard(items, :bread) > 0
     :fry_up => count_aboard(items, :pan) > 0 and count_aboard(items, :egg) > 0
+  }
+}
+
+// Whether the course is on the menu at dawn, with these things laid out.
+pub spec fn Course.can_be_made_from(self, spread: Stock) -> Bool {
+  match self {
+    :fruit => spread.count(:orange) >= 2
+    :tea => spread.count(:mug) > 0 and spread.count(:water) > 0
+    :toast => spread.count(:jam) > 0 and spread.count(:bread) > 0
+    :fry_up => spread.count(:pan) > 0 and spread.count(:egg) > 0
   }
 }
 
@@ -73,6 +83,7 @@ pub spec fn is_fair_credit(before: Order, after: Order, world: Camp) -> Bool {
   }
 
   after.course == before.course
+    and after.lacks_water == before.lacks_water
     and if before.ticks_at_goal + 1 < before.ticks_needed() {
       after.steps_done == before.steps_done and after.ticks_at_goal == before.ticks_at_goal + 1
     } else {
