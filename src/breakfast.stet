@@ -43,6 +43,13 @@ spec fn has_fall(before: [Item], after: [Item]) -> Bool {
 
 pub data Score { served: List<Course>, dropped: List<Kind> }
 
+// All that one day of a climb passes on to the next.
+pub data Outcome { score: Score, eaten: List<Kind> }
+
+pub fn Outcome.count_gone(self, kind: Kind) -> Int {
+  @eaten.count(listed => listed == kind) + @score.dropped.count(listed => listed == kind)
+}
+
 pub fn Breakfast.new(seed: u32, dawn: Dawn = Dawn {}) -> Breakfast {
   claim every thing in result.world.items { thing.is_at_rest() }
   claim every order in result.orders {
@@ -160,6 +167,11 @@ pub fn Breakfast.score(self) -> Score {
     served: @orders.filter(order => order.is_served()).map(order => order.course),
     dropped: @world.items.filter(thing => thing.state is :lost).map(thing => thing.kind),
   }
+}
+
+pub fn Breakfast.outcome(self) -> Outcome {
+  eaten = @world.items.filter(thing => thing.state is :eaten).map(thing => thing.kind)
+  Outcome { score: @score(), eaten }
 }
 
 pub fn Score.served_line(self) -> Text {

@@ -154,6 +154,7 @@ test "in any play, the score agrees with the items, and a closed course stays so
   score = game.score()
   eaten = game.world.items.filter(thing => thing.state is :eaten).map(thing => thing.kind)
   aboard = game.world.items.count(thing => thing.position() is not none)
+  expect game.outcome() == Outcome { score, eaten }
   expect aboard + eaten.size + score.dropped.size == 9
   expect score.served.has(:fruit) == (eaten.count(kind => kind is :orange) == 2)
   expect score.served.has(:toast) == eaten.has(:jam) and eaten.has(:jam) == eaten.has(:bread)
