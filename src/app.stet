@@ -1,6 +1,7 @@
 // A game as the player meets it: pausing, the course in hand, the news and things in mid-fall.
 import ./breakfast { Breakfast }
 import ./camp { Direction }
+import ./climb { Climb }
 import ./cot { ticks_per_second }
 import ./item { Kind, Motion }
 import ./menu { Step }
@@ -19,6 +20,7 @@ pub data Fall { kind: Kind, motion: Motion, age: Size = 0 }
 pub type App {
   pub readonly seed: u32,
   pub readonly game: Breakfast,
+  pub readonly climb: Climb? = none,  // none in a single morning
   pub readonly phase: Phase = :waiting,
   pub readonly selected: Size = 0,  // the order whose item and goal are marked
   pub readonly news: News? = none,
@@ -42,6 +44,30 @@ pub type App {
 pub fn App.new(seed: u32) -> App { App { seed, game: Breakfast.new(seed) } }
 
 pub fn App.next_morning(self) -> App { App.new(@seed +% 1) }
+
+// The dawn of the day that the climb has reached.
+pub fn App.at_dawn(take trip: Climb) -> App {
+  seed = trip.morning()
+  var app = App { seed, game: Breakfast.new(seed, trip.dawn()), climb: trip }
+  if app.selected_step() is none { app.select_next() }
+  app
+}
+
+pub fn App.new_climb(number: u32) -> App { App.at_dawn(Climb.new(number)) }
+
+pub fn App.next_day(take self) -> App {
+  require @phase is :finished and @climb?.is_last_day() == false
+
+  trip = @climb else panic("only a climb has days")
+  App.at_dawn(trip.next_day(@game.outcome()))
+}
+
+// What's printed when the player quits.
+pub fn App.report(self) -> Text {
+  score = @game.score()
+  if @climb is some(trip) { return trip.report(score) }
+  "Morning {@seed}\n{score.served_line()}\n{score.dropped_line()}"
+}
 
 // A move also starts or resumes the game.
 pub fn App.shuffle(edit self, direction: Direction) {

@@ -1,4 +1,6 @@
 import ./cook
+import ./menu { Course }
+import ./staging { after_days, day_with }
 
 fn App.wait(edit self, ticks: Int) {
   for _ in 0..ticks { @tick() }
@@ -73,4 +75,38 @@ test "play goes on with three courses off the menu, until the fourth is too" {
 
   // The score card would have had time to come up.
   expect longest_with_one_left > news_ticks
+}
+
+test "the same moves give the same breakfast on day 1 of a climb as in that morning" (
+  seed: u32,
+  moves: [Direction; 12],
+) {
+  var single = App.new(seed), first_day = App.new_climb(seed)
+  for direction in moves {
+    for _ in 0..3 {
+      single.shuffle(direction)
+      first_day.shuffle(direction)
+    }
+
+    single.wait(2 * ticks_per_second)
+    first_day.wait(2 * ticks_per_second)
+    expect first_day.game.world.items == single.game.world.items
+    expect first_day.game.orders == single.game.orders and first_day.phase == single.phase
+  }
+}
+
+test "with one orange out, Tea is selected, and Sam doesn't eat the orange" {
+  careless = day_with([:fruit], [:orange])
+  var app = App.at_dawn(after_days(42, [careless, careless, careless, day_with([:fruit])]))
+  expect app.selected == 1
+
+  step = Course.fruit.steps()[0]
+  while not step.is_met_in(app.game.world) {
+    expect app.game.ticks < 60 * ticks_per_second
+    app.shuffle(cook.steer(app.game.world, step) else :inward)
+    app.wait(cook.ticks_per_key)
+  }
+
+  app.wait(ticks_per_second)
+  expect app.game.outcome().eaten.is_empty() and app.game.orders[0].steps_done == 0
 }

@@ -32,7 +32,7 @@ fn Climb.at_dawn(number: u32, left: Stock, take earlier: List<Outcome>) -> Climb
   Climb { number, bag: Stock.of(kind => left.count(kind) - spread.count(kind)), spread, earlier }
 }
 
-pub fn Climb.next_day(self, today: Outcome) -> Climb {
+pub fn Climb.next_day(take self, today: Outcome) -> Climb {
   require not @is_last_day()
 
   left = Stock.of(kind => @bag.count(kind) + @spread.count(kind) - today.count_gone(kind))

@@ -11,6 +11,10 @@ pub const ticks_per_key = 4
 pub fn choose_direction(game: Breakfast) -> Direction? {
   world = game.world
   step = try (try game.orders.first_where(order => order.status(world) is :open)).next_step()
+  steer(world, step)
+}
+
+pub fn steer(world: Camp, step: Step) -> Direction? {
   wanted = wanted_slope(world, step) else zero
   best = try Direction.all.min_by(direction => miss_after(world, direction, wanted))
   if miss_after(world, best, wanted) < wanted.minus(world.balance()).length() { best } else { none }

@@ -12,6 +12,7 @@ import ./view
 // Make breakfast on a hanging cot, by tilting it with your own weight.
 data Options {
   morning: u32?,  // a number that fixes the layout and what Sam does
+  climb: Bool,    // play five breakfasts in a row, starting with that morning
 }
 
 Options is cli.Cli { morning as "MORNING" }
@@ -38,13 +39,13 @@ fn run_on_screen(edit app: App) -> ui.Ending {
 
 fn main() -> u8 {
   options = cli.read<Options>("breakfast") catch e { return cli.report(e) }
-  var app = App.new(options.morning else u32(Random.below(random_mornings)))
+  morning = options.morning else u32(Random.below(random_mornings))
+  var app = if options.climb { App.new_climb(morning) } else { App.new(morning) }
   ending = run_on_screen(edit app) catch e {
     return io.report(1, "breakfast: can't use the terminal: {e}")
   }
 
-  score = app.game.score()
-  Console.print("Morning {app.seed}\n{score.served_line()}\n{score.dropped_line()}")
+  Console.print(app.report())
 
   match ending {
     :quit => 0

@@ -24,7 +24,7 @@ test "q quits with the score, and the terminal is put back" {
 // Schedules the keys that the cook presses to serve this many courses, and returns the time by
 // which it has. Each key comes halfway between two ticks.
 fn type_like_the_cook(morning: u32, courses: Int) -> Duration {
-  Env.arguments = ["{morning}"]
+  Env.arguments.push("{morning}")
   Stdin.after(1s, " ")
   var game = Breakfast.new(morning), time = 1025ms
   while game.score().served.size < courses {
@@ -66,6 +66,36 @@ test "quitting after the score card prints the morning that's on the screen" {
   Stdin.after(end + 2s, card_key)
   Stdin.after(end + 3s, key)
   expect main() == exit_code and Stdout.out.ends_with(score)
+}
+
+test "quitting a climb prints every day up to the one on the screen" {
+  run_as_written()
+  (key, exit_code) = each(("q", 0), ("\x03", 130))
+  Env.arguments = ["--climb"]
+  end = type_like_the_cook(0, courses: 3)
+  Stdin.after(end + 2s, "r")
+  Stdin.after(end + 3s, "n")
+  Stdin.after(end + 4s, key)
+  expect main() == exit_code
+  expect Stdout.out.ends_with("""
+    Climb 0
+    Day 1: Served 3 of 4: Oranges, Tea, Bread and jam. Dropped 2: orange, egg.
+    Day 2: Served 0 of 4: nothing. Dropped 0: nothing.
+    Total: served 3 of 20, dropped 2.
+
+    """)
+}
+
+test "a climb needs no number" {
+  run_as_written()
+  Env.arguments = ["--climb"]
+  Stdin.after(1s, "q")
+  expect main() == 0 and Stdout.out.ends_with("Total: served 0 of 20, dropped 0.\n")
+}
+
+test "a climb's number has to be a morning's" {
+  Env.arguments = ["--climb", each("x", "-1", "4294967296")]
+  expect main() == 2
 }
 
 test "Ctrl-C isn't a success" {

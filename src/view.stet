@@ -4,6 +4,7 @@ import extra/tui { Style }
 import ./app { App }
 import ./breakfast { Score }
 import ./camp { Direction }
+import ./climb { Climb, Total }
 import ./cot { ticks_per_second }
 import ./menu { Course }
 import ./partner { Move }
@@ -33,7 +34,13 @@ pub fn show(edit state: App, has_colors: Bool) {
     dim: true,
   })
 
-  if state.phase is :finished { score_card(edit state) } else { handle_input(edit state) }
+  if state.phase is not :finished {
+    handle_input(edit state)
+  } else if state.climb is some(trip) {
+    day_card(edit state, trip)
+  } else {
+    score_card(edit state)
+  }
 }
 
 fn handle_input(edit state: App) {
@@ -52,12 +59,15 @@ fn handle_input(edit state: App) {
 fn header(state: App) {
   score = state.game.score()
   tally = "Served {score.served.size} of {state.game.orders.size}   Dropped {score.dropped.size}"
+  title = if state.climb is some(trip) { day_title(trip) } else { "Breakfast on the Cliff" }
   ui.row(() => {
-    ui.label(" Breakfast on the Cliff", style: Style { bold: true })
+    ui.label(" {title}", style: Style { bold: true })
     ui.spacer()
     ui.label("{tally}   {stopwatch(state.game.ticks)} ")
   })
 }
+
+fn day_title(trip: Climb) -> Text { "Climb {trip.number}, Day {trip.day()} of {climb.days}" }
 
 fn stopwatch(ticks: Size) -> Text {
   seconds = ticks / ticks_per_second
@@ -93,11 +103,7 @@ fn score_card(edit state: App) {
   score = state.game.score()
   ui.dialog("score", "Morning {state.seed}: breakfast is over", width: :fixed(58), () => {
     ui.column(gap: 1, padding: (1, 1), () => {
-      ui.text(score.served_line(), style: Style { color: :green })
-      ui.text(score.dropped_line(), style: Style {
-        color: if score.dropped.is_empty() { :green } else { :red },
-      })
-
+      score_lines(score)
       ui.text(verdict(score))
       if ui.is_pressed(:char('n'), help: "next morning") { state = state.next_morning() }
       if ui.is_pressed(:char('r'), help: "this one again") { state = App.new(state.seed) }
@@ -107,11 +113,63 @@ fn score_card(edit state: App) {
   })
 }
 
+fn score_lines(score: Score) {
+  ui.text(score.served_line(), style: Style { color: :green })
+  ui.text(score.dropped_line(), style: Style {
+    color: if score.dropped.is_empty() { :green } else { :red },
+  })
+}
+
 fn verdict(score: Score) -> Str {
   match score.served.size {
     0 => "The ravens had a lovely breakfast."
     count if count < Course.all.size => "Sam asks whether there's any more."
     _ if score.dropped.is_empty() => "The best table on the wall."
     else => "Well fed, with a little less to haul."
+  }
+}
+
+// The score card for a day of a climb.
+fn day_card(edit state: App, trip: Climb) {
+  score = state.game.score()
+  ending = if trip.is_last_day() { "the climb is over" } else { "breakfast is over" }
+  ui.dialog("score", "{day_title(trip)}: {ending}", width: :fixed(58), () => {
+    ui.column(gap: 1, padding: (1, 1), () => {
+      score_lines(score)
+      ui.column(() => {
+        if trip.is_last_day() { day_counts(trip.scores(score)) }
+        ui.text(trip.total(score).line(), style: Style { bold: true })
+      })
+
+      if trip.is_last_day() {
+        ui.text(climb_verdict(trip.total(score)))
+        next_number = trip.number +% u32(climb.days)
+        if ui.is_pressed(:char('n'), help: "next climb") { state = App.new_climb(next_number) }
+        if ui.is_pressed(:char('r'), help: "this climb again") {
+          state = App.new_climb(trip.number)
+        }
+      } else if ui.is_pressed(:char('n'), help: "next day") {
+        state = state.next_day()
+      }
+
+      if ui.is_pressed(:char('q'), help: "quit") { ui.quit() }
+      ui.key_help()
+    })
+  })
+}
+
+fn day_counts(scores: [Score]) {
+  for index, score in scores {
+    ui.text("Day {index + 1}: served {score.served.size}, dropped {score.dropped.size}")
+  }
+}
+
+fn climb_verdict(total: Total) -> Str {
+  match total.served {
+    0 => "The ravens followed you all the way up."
+    count if 2 * count < climb.course_count => "You top out hungry, and Sam cooks next time."
+    count if count < climb.course_count => "You top out with a few meals to make up."
+    _ if total.dropped == 0 => "The best-fed climb that the wall has seen."
+    else => "Well fed to the top, with less to carry down."
   }
 }

@@ -1,10 +1,15 @@
 // A Session runs the view with no terminal.
 import ./cook
+import ./staging { after_days, day_with }
 
 type Player { state: App, session: ui.Session }
 
 fn Player.new(seed: u32, size: (Int, Int) = (80, 24)) -> Player {
   Player { state: App.new(seed), session: ui.Session.new(size) }
+}
+
+fn Player.on(take trip: Climb) -> Player {
+  Player { state: App.at_dawn(trip), session: ui.Session.new((80, 24)) }
 }
 
 fn Player.screen(edit self, has_colors: Bool = true) -> Text {
@@ -215,4 +220,79 @@ test "the menu says to keep an item where it is just when that helps, and else w
     for _ in 0..10 { player.state.shuffle(lurch) }
     for _ in 0..ticks_per_second { player.state.tick() }
   }
+}
+
+// Throws things off until the day's card comes.
+fn Player.wreck_breakfast(edit self) {
+  for keys in ["l", "j", "h", "k", "l", "j"] {
+    @press(keys.repeat(30))
+    for _ in 0..5 * ticks_per_second { @state.tick() }
+  }
+
+  expect @state.phase is :finished
+}
+
+fn Player.expect_lines(edit self, lines: [Str]) {
+  for has_colors in [true, false] {
+    text = @screen(has_colors)
+    for line in lines { expect text.contains(line) }
+    expect not text.contains("…")
+  }
+}
+
+test "a climb's number and day are shown in play" {
+  var player = Player.on(after_days(4294967295, [day_with([])]))
+  player.press("l")
+  player.expect_lines(["Climb 4294967295, Day 2 of 5", "Served 0 of 4   Dropped 0"])
+}
+
+test "a day's card has the totals so far, and goes on to the next day but never back" {
+  var player = Player.on(after_days(42, [day_with([:fruit, :tea], [:egg])]))
+  player.wreck_breakfast()
+  player.press("r")
+  score = player.state.game.score()
+  player.expect_lines([
+    "Climb 42, Day 2 of 5: breakfast is over",
+    score.served_line(),
+    "Dropped {score.dropped.size}: orange",
+    "Total: served {2 + score.served.size} of 20, dropped {1 + score.dropped.size}.",
+    "next day",
+  ])
+  expect not player.screen().contains("again")
+
+  player.press("nn")
+  player.wait(20)
+  player.expect_lines(["Day 3 of 5", "wake up", "0:00"])
+}
+
+test "the fifth card sums up the climb, and r plays it again and n the one five higher" {
+  (number, key, next) = each((42, "r", 42), (42, "n", 47), (4294967295, "n", 4))
+  earlier = [day_with(Course.all), day_with([:tea], [:egg]), day_with([]), day_with([:toast])]
+  var player = Player.on(after_days(u32(number), earlier)), fresh = Player.on(Climb.new(u32(next)))
+  player.wreck_breakfast()
+  score = player.state.game.score()
+  player.expect_lines([
+    "Climb {number}, Day 5 of 5: the climb is over",
+    score.served_line(),
+    "Day 1: served 4, dropped 0",
+    "Day 2: served 1, dropped 1",
+    "Day 5: served {score.served.size}, dropped {score.dropped.size}",
+    "Total: served {6 + score.served.size} of 20, dropped {1 + score.dropped.size}.",
+    "hungry",
+    "this climb again",
+  ])
+
+  player.press(key)
+  expect player.state.climb == Climb.new(u32(next)) and player.screen() == fresh.screen()
+}
+
+test "the best verdict on a climb takes every course and no drops" {
+  (served, dropped, words) = each(
+    (20, 0, "best"),
+    (20, 1, "less to carry"),
+    (19, 0, "a few meals"),
+    (9, 0, "hungry"),
+    (0, 9, "ravens"),
+  )
+  expect climb_verdict(Total { served, dropped }).contains(words)
 }
