@@ -43,6 +43,8 @@ pub fn show(edit state: App, has_colors: Bool) {
   }
 }
 
+fn offers_climb(state: App) -> Bool { state.phase is :waiting and state.climb is none }
+
 fn handle_input(edit state: App) {
   for direction in Direction.all {
     for key in keys_for(direction) {
@@ -51,6 +53,7 @@ fn handle_input(edit state: App) {
   }
 
   if ui.is_pressed(:char(' ')) { state.toggle_pause() }
+  if offers_climb(state) and ui.is_pressed(:char('c')) { state = App.new_climb(state.seed) }
   if ui.is_pressed(:tab) { state.select_next() }
   if ui.is_pressed(:char('q')) { ui.quit() }
   if state.phase is :playing and ui.every("tick", 1s / ticks_per_second) { state.tick() }
@@ -83,7 +86,11 @@ table warning(move: Move) -> Str {
 
 fn news_line(state: App) {
   ui.row(height: :fixed(1), () => {
-    if state.phase is :waiting {
+    if offers_climb(state) {
+      ui.label(" Press an arrow key to wake up, or c to start a five-day climb.", style: Style {
+        bold: true,
+      })
+    } else if state.phase is :waiting {
       ui.label(" Press an arrow key to wake up.", style: Style { bold: true })
     } else if state.phase is :paused {
       ui.label(" Paused.", style: Style { bold: true })

@@ -296,3 +296,21 @@ test "the best verdict on a climb takes every course and no drops" {
   )
   expect climb_verdict(Total { served, dropped }).contains(words)
 }
+
+test "the opening screen offers c, which starts the climb with that morning's number" {
+  var player = Player.new(42)
+  player.expect_lines(["c to start a five-day climb"])
+  player.press("c")
+  expect player.state.climb == Climb.new(42) and player.state.phase is :waiting
+}
+
+test "c does nothing in play, in a pause, on a card or during a climb" {
+  var player = Player.new(1), later_day = Player.on(after_days(42, [day_with([])]))
+  for keys in [" c", " c"] { player.press(keys) }
+  player.wreck_breakfast()
+  player.press("c")
+  expect player.state.climb is none
+
+  later_day.press("c")
+  expect later_day.screen().contains("Climb 42, Day 2") and not later_day.screen().contains("c to")
+}
