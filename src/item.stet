@@ -30,6 +30,9 @@ pub fn Conditions.grams(self, kind: Kind) -> Size {
   if kind is :water { @water_grams } else { kind.grams }
 }
 
+// The water's weight, such as 8 or 6.5.
+pub fn Conditions.water_kilos(self) -> Text { "{F64(@water_grams) / 1000.0}" }
+
 // Velocities are in micrometers a tick.
 pub data Motion { position: Vector, velocity: Vector = zero }
 

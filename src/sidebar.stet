@@ -1,13 +1,16 @@
 // The column beside the picture: how to play at first, and then the menu and the grip gauges.
+// In a climb, a briefing on the day takes the place of the instructions.
 import extra/term_ui as ui
 import extra/tui { Run, Style }
 import ./app { App }
 import ./camp { Camp }
+import ./climb { Climb }
 import ./cot { percent }
 import ./item { Kind }
 import ./menu { Order }
 import ./picture { terminal_color }
 import ./sprites
+import ./stock { Stock }
 import ./vector { Vector }
 
 const width = 24
@@ -18,11 +21,16 @@ const dim = Style { dim: true }
 
 const egg_tip = "park the egg at the low edge before you tilt hard for the pan."
 
+fn aim(has_colors: Bool) -> Text {
+  patch = if has_colors { "green patch" } else { "dotted patch" }
+  "Shuffle to tilt it, and slide each ▼ item to the {patch}."
+}
+
 fn instructions(has_colors: Bool) -> List<Text> {
-  (patch, mark) = if has_colors { ("green patch", "gray +") } else { ("dotted patch", "+") }
+  mark = if has_colors { "gray +" } else { "+" }
   [
     "You and Sam wake on a cot that hangs from one bolt.",
-    "Shuffle to tilt it, and slide each ▼ item to the {patch}.",
+    aim(has_colors),
     "Oranges roll at once. The pan takes a steep slope. Anything fast jumps the hem, so {egg_tip}",
     "When Sam moves, go the other way.",
     "Sit on the {mark} to hold the cot level.",
@@ -31,13 +39,56 @@ fn instructions(has_colors: Bool) -> List<Text> {
 
 pub fn show(state: App, has_colors: Bool) {
   ui.column(width: :fixed(width), gap: 1, padding: (1, 0), () => {
-    if state.phase is :waiting {
-      for paragraph in instructions(has_colors) { ui.text(paragraph) }
-    } else {
+    if state.phase is not :waiting {
       ui.column(() => course_list(state))
       ui.column(() => gauges(state.game.world))
+    } else if state.climb is some(trip) {
+      briefing(state, trip, has_colors)
+    } else {
+      for paragraph in instructions(has_colors) { ui.text(paragraph) }
     }
   })
+}
+
+fn briefing(state: App, trip: Climb, has_colors: Bool) {
+  world = state.game.world
+  ui.column(() => bag_list(trip.bag))
+  has_water = trip.spread.count(:water) > 0
+  ui.label(if has_water { "Water: {world.conditions.water_kilos()} kg" } else { "Water: none" })
+  if world.conditions.is_frosty {
+    ui.text("Frost: every grip is halved today.", style: Style { color: :cyan, bold: true })
+  }
+
+  // Nothing is off on the first day, which leaves room for a player who started with --climb.
+  if trip.day() == 1 {
+    ui.text("What falls off the cot is gone for good.")
+    ui.text(aim(has_colors))
+    ui.text("Anything fast jumps the hem, so {egg_tip}")
+  }
+
+  for order in state.game.orders.filter(order => order.status(world) is :spoiled) {
+    reasons = order.shortages(world).map(kind => shortage(kind, trip.spread.count(kind)))
+    ui.column(() => {
+      course_entry("✗ {order.course.title} is off:", reasons.join(", "), Style { color: :red })
+    })
+  }
+}
+
+fn bag_list(bag: Stock) {
+  ui.label("In the bag", style: bold)
+  entries = Kind.all
+    .filter(kind => bag.count(kind) > 0)
+    .map(kind => { bag.count(kind).with_noun(kind.name, "{kind.name}s") })
+
+  if entries.is_empty() { ui.label("  nothing") }
+  for row in entries.chunks(2) {
+    ui.label("  " + row.map(entry => entry.pad_end(10)).join(" ").trim_end())
+  }
+}
+
+fn shortage(kind: Kind, aboard: Size) -> Text {
+  if aboard > 0 { return "only {aboard} {kind.name} left" }
+  if kind is :orange { "no oranges" } else { "no {kind.name}" }
 }
 
 fn course_list(state: App) {
@@ -82,6 +133,7 @@ fn gauges(world: Camp) {
 // A bar that's as long as the item's grip, and fills as the slope grows.
 fn gauge(world: Camp, kind: Kind) -> Run {
   states = world.items.filter(thing => thing.kind == kind).map(thing => thing.state)
+  if states.is_empty() { return Run { text: "none left", style: dim } }
   if not states.any(state => state is :aboard(_)) {
     var fates = states.map(state => if state is :eaten { "eaten" } else { "lost" }).sorted()
     fates.dedup()
@@ -113,3 +165,4 @@ fn downhill_arrow(slope: Vector) -> Str {
 expect downhill_arrow(Vector { x: 9 * percent, y: -2 * percent }) == "→"
 expect downhill_arrow(Vector { x: -5 * percent, y: 4 * percent }) == "↙"
 expect downhill_arrow(Vector { x: 0, y: -percent }) == "↑"
+expect shortage(:orange, 0) == "no oranges" and shortage(:pan, 0) == "no pan"

@@ -314,3 +314,35 @@ test "c does nothing in play, in a pause, on a card or during a climb" {
   later_day.press("c")
   expect later_day.screen().contains("Climb 42, Day 2") and not later_day.screen().contains("c to")
 }
+
+test "the first dawn shows the bag and the water, and how to play" {
+  var player = Player.on(Climb.new(42))
+  player.expect_lines(["9 oranges", "4 eggs", "4 jams", "4 breads", "1 mug", "Water: 8 kg", "park"])
+  expect not player.screen().contains("Frost") and not player.screen().contains("is off")
+}
+
+test "the second dawn shows what the first day left" {
+  var player = Player.on(after_days(42, [day_with([:fruit, :tea, :toast], [:orange, :egg])]))
+  player.expect_lines(["6 oranges", "3 eggs", "3 jams", "3 breads", "1 mug", "Water: 6.5 kg"])
+}
+
+test "the worst dawn shows the frost and why each course is off, and its gauges say what's gone" {
+  earlier = [
+    day_with([:fruit], [:orange, :mug, :water]),
+    day_with([:fruit], [:orange, :mug, :pan]),
+    day_with([:fruit], [:orange]),
+    day_with([:fruit]),
+  ]
+  var player = Player.on(after_days(42, earlier))
+  player.expect_lines(["Water: none", "Frost: every grip", "Oranges is off", "only 1 orange left"])
+  player.expect_lines(["Tea is off", "no mug, no water", "Fried egg is off", "no pan"])
+  player.press(" ")
+  player.expect_lines(["✗ Tea", "▶ Bread and jam", "mug    none left", "water  none left"])
+}
+
+test "an empty bag says so" {
+  wasteful = day_with(Course.all, [:orange])
+  var player =
+    Player.on(after_days(42, [wasteful, wasteful, wasteful, day_with([:toast, :fry_up], [:mug])]))
+  player.expect_lines(["In the bag", "  nothing", "Water: 3.5 kg"])
+}
