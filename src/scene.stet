@@ -27,7 +27,7 @@ pub fn draw(edit frame: Frame, state: App) {
   if frame.columns == 0 or frame.rows == 0 { return }
 
   world = state.game.world
-  camera = Stage.new(frame.columns, frame.rows, world.slope)
+  camera = Stage.new(frame.columns, frame.rows, world.slope, world.conditions.is_frosty)
   goal = state.selected_goal()
   seconds = F64(state.game.ticks) / F64(ticks_per_second)
   var canvas = Picture.new(frame.columns, frame.rows, point => camera.shade(point, goal, seconds))
@@ -61,7 +61,7 @@ pub fn sketch(edit frame: Frame, state: App) {
   if frame.columns == 0 or frame.rows == 0 { return }
 
   world = state.game.world
-  camera = Stage.new(frame.columns, frame.rows, world.slope)
+  camera = Stage.new(frame.columns, frame.rows, world.slope, world.conditions.is_frosty)
   goal = state.selected_goal()
   for row in 0..frame.rows {
     for column in 0..frame.columns {

@@ -1,6 +1,7 @@
 import ./camp { Direction }
 import ./cook
 import ./item { Kind }
+import ./staging { after_days, day_with }
 
 fn drawn(state: App) -> Text {
   var frame = Frame.new((56, 21))
@@ -141,4 +142,15 @@ test "nothing has a ! once breakfast is over, since it all stands still" {
   while not state.game.is_over() { state.tick() }
   expect state.game.world.items.any(thing => thing.is_too_fast())
   expect not drawn(state).contains("!") and not sketched(state).contains("!")
+}
+
+test "a frosty cot looks different from the same morning's, with colors and without" {
+  frosty = App.at_dawn(after_days(1, [day_with([]), day_with([])]))
+  expect sketched(frosty).count("*") > 10 and not sketched(App.new(3)).contains("*")
+  expect_every_name(sketched(frosty), frosty.game.world)
+
+  var icy = Frame.new((56, 21)), dry = Frame.new((56, 21))
+  draw(edit icy, frosty)
+  draw(edit dry, App.new(3))
+  expect icy.runs()[0] == dry.runs()[0] and icy.runs()[12] != dry.runs()[12]
 }

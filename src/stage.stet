@@ -21,9 +21,10 @@ pub data Stage {
   center: Point,  // the middle of the cot
   zoom: F64,      // pixels to a unit
   slope: Vector,
+  is_frosty: Bool,
 }
 
-pub fn Stage.new(columns: Size, rows: Size, slope: Vector) -> Stage {
+pub fn Stage.new(columns: Size, rows: Size, slope: Vector, is_frosty: Bool = false) -> Stage {
   require columns > 0 and rows > 0
 
   // On a steep tilt, the camera pulls back to keep the lowest corner and its underside in sight.
@@ -31,7 +32,12 @@ pub fn Stage.new(columns: Size, rows: Size, slope: Vector) -> Stage {
   corner_drop = (F64(cot.half_length) * along.abs() + F64(cot.half_width) * out) / unit
   height = max(scene_height, 2.0 * (cot_offset + corner_drop + 1.0))
   zoom = min(F64(columns) / scene_width, F64(2 * rows) / height)
-  Stage { center: Point { x: F64(columns) / 2.0, y: F64(rows) + cot_offset * zoom }, zoom, slope }
+  Stage {
+    center: Point { x: F64(columns) / 2.0, y: F64(rows) + cot_offset * zoom },
+    zoom,
+    slope,
+    is_frosty,
+  }
 }
 
 // How far down the screen the floor goes, for each step along it and for each step out.
@@ -74,7 +80,14 @@ pub fn Stage.shade(self, point: Point, goal: Shape?, seconds: F64) -> Rgb {
 // The scenery as a character, for a terminal without colors.
 pub fn Stage.sketch(self, point: Point, goal: Shape?) -> Str {
   position = @unproject(point)
-  if not cot.contains(position) { "░" } else if is_lit(position, goal) { ":" } else { " " }
+  if not cot.contains(position) { return "░" }
+  if is_lit(position, goal) { ":" } else if @has_ice_at(position) { "*" } else { " " }
+}
+
+// On a frosty day, crystals are scattered over the floor. Each is as large as a cell at 80 by 24.
+fn Stage.has_ice_at(self, position: Vector) -> Bool {
+  (across, out) = (position.x.floor_div(5 * cm), position.y.floor_div(12 * cm))
+  @is_frosty and (across + 5 * out).floor_mod(13) == 0
 }
 
 fn is_lit(position: Vector, goal: Shape?) -> Bool {
@@ -86,7 +99,9 @@ fn Stage.floor_color(self, position: Vector, goal: Shape?) -> Rgb {
   (_, out) = descent(@slope)
   from_end = F64(cot.half_length - position.x.abs())
   from_side = F64(cot.half_width - position.y.abs()) * out
-  if min(from_end, from_side) <= unit { return 0xAEB6C2 }
+  if min(from_end, from_side) <= unit {
+    return if @is_frosty { 0xF2F8FF } else { 0xAEB6C2 }
+  }
 
   stove_gap = menu.stove_spot.gap(position, 0)
   if stove_gap < -2 * cm { return 0xFF6A3D }
@@ -95,7 +110,9 @@ fn Stage.floor_color(self, position: Vector, goal: Shape?) -> Rgb {
 
   // The floor darkens in bands as it gets lower, so the slope reads like a contour map.
   drop = position.dot(@slope) / (100 * percent)
-  mix(0x3F8F86, 0x0F3340, 0.5 + F64(drop / (4 * cm)) * 0.08)
+  (high, low) = if @is_frosty { (0x7C9CC0, 0x22344F) } else { (0x3F8F86, 0x0F3340) }
+  fabric = mix(high, low, 0.5 + F64(drop / (4 * cm)) * 0.08)
+  if @has_ice_at(position) { mix(fabric, 0xFFFFFF, 0.4) } else { fabric }
 }
 
 fn rock_color(x: F64, y: F64) -> Rgb {

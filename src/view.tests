@@ -346,3 +346,12 @@ test "an empty bag says so" {
     Player.on(after_days(42, [wasteful, wasteful, wasteful, day_with([:toast, :fry_up], [:mug])]))
   player.expect_lines(["In the bag", "  nothing", "Water: 3.5 kg"])
 }
+
+test "in a frost, the gauges follow the halved grips" {
+  var player = Player.on(after_days(1, [day_with([]), day_with([])]))
+  player.press("lll")
+  player.wait(30)
+  player.expect_lines([
+    "Slope 6% →", "mug    ■■ →", "jam    ■■■ →", "water  ■■■·\n", "pan    ■■■··\n",
+  ])
+}
