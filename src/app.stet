@@ -157,12 +157,24 @@ fn App.announce_falls(edit self, before: Breakfast) {
   for index, earlier in before.world.items {
     if earlier.state is :aboard(motion) and @game.world.items[index].state is :lost {
       @falls.push(Fall { kind: earlier.kind, motion })
-      @news = News { text: farewell(earlier.kind), is_good: false }
+      @news = News { text: @farewell(earlier.kind), is_good: false }
     }
   }
 }
 
-table farewell(kind: Kind) -> Str {
+fn App.farewell(self, kind: Kind) -> Text {
+  conditions = @game.world.conditions
+  has_spare = @climb is some(trip) and trip.bag.count(kind) > 0
+  match kind {
+    :mug if has_spare => "There goes a mug. The spare stays in the bag today."
+    :water if conditions.water_grams != kind.grams => {
+      "{conditions.water_kilos()} kilos of water leave, and the cot swings back."
+    }
+    else => usual_farewell(kind)
+  }
+}
+
+table usual_farewell(kind: Kind) -> Str {
   :orange => "An orange sets off for the valley."
   :egg    => "The egg is going to be scrambled."
   :mug    => "There goes the only mug."

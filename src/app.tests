@@ -32,7 +32,7 @@ test "each drop is announced and seen to fall, once" {
     app.shuffle(:right)
     app.tick()
     fresh = app.falls.filter(fall => fall.age == 0).map(fall => fall.kind)
-    if fresh.last() is some(kind) { expect app.news?.text == farewell(kind) }
+    if fresh.last() is some(kind) { expect app.news?.text == usual_farewell(kind) }
     seen.append(fresh)
   }
 
@@ -109,4 +109,12 @@ test "with one orange out, Tea is selected, and Sam doesn't eat the orange" {
 
   app.wait(ticks_per_second)
   expect app.game.outcome().eaten.is_empty() and app.game.orders[0].steps_done == 0
+}
+
+test "the news of a fall knows about the spare mug and the water's weight" {
+  first = App.new_climb(42)
+  later = App.at_dawn(after_days(42, [day_with([:tea], [:mug])]))
+  expect first.farewell(:mug).contains("spare") and later.farewell(:mug).contains("only mug")
+  expect first.farewell(:water).starts_with("Eight kilos")
+  expect later.farewell(:water).starts_with("6.5 kilos")
 }
