@@ -15,7 +15,10 @@ pub fn choose_direction(game: Breakfast) -> Direction? {
 }
 
 pub fn steer(world: Camp, step: Step) -> Direction? {
-  wanted = wanted_slope(world, step) else zero
+  lean_toward(world, wanted_slope(world, step) else zero)
+}
+
+pub fn lean_toward(world: Camp, wanted: Vector) -> Direction? {
   best = try Direction.all.min_by(direction => miss_after(world, direction, wanted))
   if miss_after(world, best, wanted) < wanted.minus(world.balance()).length() { best } else { none }
 }
@@ -25,13 +28,18 @@ fn miss_after(take world: Camp, direction: Direction, wanted: Vector) -> Int {
   wanted.minus(world.balance()).length()
 }
 
-fn wanted_slope(world: Camp, step: Step) -> Vector? {
+pub fn wanted_slope(world: Camp, step: Step) -> Vector? {
+  way = try way_to_goal(world, step)
+  way.scaled(world.conditions.grip(step.kind) + 3 * percent, way.length())
+}
+
+// Returns none if the item is there already.
+pub fn way_to_goal(world: Camp, step: Step) -> Vector? {
   area = try step.goal.area(world)
   candidates =
     world.items.filter(thing => thing.kind == step.kind).filter_map(thing => thing.position())
   position = try candidates.min_by(candidate => area.gap(candidate, 0))
   if area.gap(position, step.kind.radius) < 0 { return none }
 
-  way = area.center.minus(position)
-  way.scaled(world.conditions.grip(step.kind) + 3 * percent, way.length())
+  area.center.minus(position)
 }

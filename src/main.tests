@@ -2,8 +2,10 @@
 import sockets { FakeSignals }
 import system { FakeEnv, FakeLog, FakeStdin, FakeStdout }
 import unix { FakeTerminal }
-import ./breakfast { Breakfast }
+import ./breakfast { Breakfast, Score }
+import ./camp { Direction }
 import ./cook
+import ./planner
 
 with Env = FakeEnv.new(),
   Log = FakeLog.new(),
@@ -21,22 +23,24 @@ test "q quits with the score, and the terminal is put back" {
   expect Stdout.out.ends_with("Served 0 of 4: nothing\nDropped 0: nothing\n")
 }
 
+table letter(direction: Direction) -> Str {
+  :left    => "h"
+  :right   => "l"
+  :inward  => "k"
+  :outward => "j"
+}
+
 // Schedules the keys that the cook presses to serve this many courses, and returns the time by
 // which it has. Each key comes halfway between two ticks.
 fn type_like_the_cook(morning: u32, courses: Int) -> Duration {
-  Env.arguments.push("{morning}")
+  Env.arguments = ["{morning}"]
   Stdin.after(1s, " ")
   var game = Breakfast.new(morning), time = 1025ms
   while game.score().served.size < courses {
     expect not game.is_over() and time < 5m
     if cook.choose_direction(game) is some(direction) {
       game.shuffle(direction)
-      Stdin.after(time, match direction {
-        :left => "h"
-        :right => "l"
-        :inward => "k"
-        :outward => "j"
-      })
+      Stdin.after(time, letter(direction))
     }
 
     for _ in 0..cook.ticks_per_key { game.tick() }
@@ -71,14 +75,23 @@ test "quitting after the score card prints the morning that's on the screen" {
 test "quitting a climb prints every day up to the one on the screen" {
   run_as_written()
   (key, exit_code) = each(("q", 0), ("\x03", 130))
-  Env.arguments = ["--climb"]
-  end = type_like_the_cook(0, courses: 3)
+  Env.arguments = ["--climb", "42"]
+  Stdin.after(1s, " ")
+
+  // These keys are planned for the single morning.
+  wish = Score { served: [:fruit, :tea, :toast], dropped: [:orange, :egg] }
+  var end = 1025ms
+  for move in planner.keys_for(Breakfast.new(42), wish) {
+    if move is some(direction) { Stdin.after(end, letter(direction)) }
+    end += 50ms * cook.ticks_per_key
+  }
+
   Stdin.after(end + 2s, "r")
   Stdin.after(end + 3s, "n")
   Stdin.after(end + 4s, key)
   expect main() == exit_code
   expect Stdout.out.ends_with("""
-    Climb 0
+    Climb 42
     Day 1: Served 3 of 4: Oranges, Tea, Bread and jam. Dropped 2: orange, egg.
     Day 2: Served 0 of 4: nothing. Dropped 0: nothing.
     Total: served 3 of 20, dropped 2.

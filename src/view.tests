@@ -1,5 +1,6 @@
 // A Session runs the view with no terminal.
 import ./cook
+import ./planner
 import ./staging { after_days, day_with }
 
 type Player { state: App, session: ui.Session }
@@ -354,4 +355,34 @@ test "in a frost, the gauges follow the halved grips" {
   player.expect_lines([
     "Slope 6% →", "mug    ■■ →", "jam    ■■■ →", "water  ■■■·\n", "pan    ■■■··\n",
   ])
+}
+
+// Plays the day on the screen until its card comes, with this score.
+fn Player.play_day(edit self, wish: Score) {
+  @press(" ")
+  for key in planner.keys_for(@state.game, wish) {
+    if key is some(direction) { @state.shuffle(direction) }
+    for _ in 0..cook.ticks_per_key { @state.tick() }
+  }
+
+  @wait(2 * ticks_per_second)
+  expect @state.phase is :finished and @state.game.score() == wish
+}
+
+test "all four courses can be served on every day of climb 42, frost and all, with no drops" {
+  var player = Player.on(Climb.new(42))
+  for day in 1..=5 {
+    expect player.state.game.world.conditions.is_frosty == (day is 3 | 5)
+    player.expect_lines(["Day {day} of 5", "Water: {F64(19 - 3 * day) / 2.0} kg"])
+    player.play_day(Score { served: Course.all, dropped: [] })
+    player.expect_lines(["Total: served {4 * day} of 20, dropped 0."])
+    if day < 5 { player.press("n") }
+  }
+
+  player.expect_lines(["the climb is over", "Day 5: served 4, dropped 0", "best-fed"])
+  for (key, number) in [("n", 47), ("r", 42)] {
+    var again = Player { state: player.state, session: ui.Session.new((80, 24)) }
+    again.press(key)
+    again.expect_lines(["Climb {number}, Day 1 of 5", "9 oranges", "1 mug", "Water: 8 kg"])
+  }
 }
