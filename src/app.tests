@@ -1,3 +1,5 @@
+import random
+import ./breakfast { Score }
 import ./cook
 import ./menu { Course }
 import ./staging { after_days, day_with }
@@ -117,4 +119,69 @@ test "the news of a fall knows about the spare mug and the water's weight" {
   expect first.farewell(:mug).contains("spare") and later.farewell(:mug).contains("only mug")
   expect first.farewell(:water).starts_with("Eight kilos")
   expect later.farewell(:water).starts_with("6.5 kilos")
+}
+
+// The bag as NOTES.md tells it, with one entry for each thing.
+type Ledger { bag: List<Kind>, aboard: List<Kind> = [], teas: Int = 0, scores: List<Score> = [] }
+
+fn Ledger.new() -> Ledger {
+  var bag: List<Kind> = [:mug, :mug, :pan, :water] + List.filled(12, Kind.orange)
+  for _ in 0..5 { bag.extend([:egg, :jam, :bread]) }
+  Ledger { bag }
+}
+
+fn Ledger.top_up(edit self) {
+  for kind in replace(edit @bag, []) {
+    room = if kind is :orange { 3 } else { 1 }
+    if @aboard.count(other => other == kind) < room { @aboard.push(kind) } else { @bag.push(kind) }
+  }
+}
+
+fn Ledger.expect_dawn_of(self, app: App) {
+  world = app.game.world
+  expect app.phase is :waiting and world.items.all(thing => thing.is_at_rest())
+  expect world.items.map(thing => thing.kind) == @aboard.sorted_by(kind => Int(kind))
+  for kind in Kind.all {
+    expect app.climb?.bag.count(kind) == @bag.count(other => other == kind)
+  }
+
+  expect world.conditions.water_grams == 8000 - 1500 * @teas
+  expect app.game.orders.map(order => order.status(world) is :open) == [
+    @aboard.count(kind => kind is :orange) >= 2,
+    @aboard.has(:mug) and @aboard.has(:water),
+    @aboard.has(:jam) and @aboard.has(:bread),
+    @aboard.has(:pan) and @aboard.has(:egg),
+  ]
+}
+
+// The cook plays for a while, and then the player lurches about until breakfast is over.
+fn App.play_badly(edit self, careful_seconds: Int, edit rng: random.Rng) {
+  @toggle_pause()
+  for _ in 0..careful_seconds * ticks_per_second / cook.ticks_per_key {
+    if cook.choose_direction(@game) is some(direction) { @shuffle(direction) }
+    @wait(cook.ticks_per_key)
+  }
+
+  while @phase is not :finished {
+    expect @game.ticks < 3600 * ticks_per_second
+    direction = Direction.all[rng.below(4)]
+    for _ in 0..rng.below(30) { @shuffle(direction) }
+    @wait(2 * ticks_per_second)
+  }
+}
+
+test "in any climb, each dawn and the score agree with a plain ledger" (number: u32) {
+  var app = App.new_climb(number), ledger = Ledger.new(), rng = random.new(number)
+  for day in 1..=5 {
+    ledger.top_up()
+    ledger.expect_dawn_of(app)
+    app.play_badly(rng.below(50), edit rng)
+
+    ledger.aboard =
+      app.game.world.items.filter(thing => thing.state is :aboard(_)).map(thing => thing.kind)
+    if app.game.orders[1].is_served() { ledger.teas += 1 }
+    ledger.scores.push(app.game.score())
+    expect app.climb?.scores(app.game.score()) == ledger.scores
+    if day < 5 { app = app.next_day() }
+  }
 }
