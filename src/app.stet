@@ -29,6 +29,16 @@ pub type App {
   // The score card never comes while there's something left to serve.
   claim if @phase is :finished { not @game.has_more_to_serve() }
 
+  // A day of a climb is played with that day's things, weights and grips.
+  claim if @climb is some(trip) {
+    @game.world.conditions == trip.dawn().conditions and every kind: Kind {
+      @game.world.items.count(thing => thing.kind == kind) == trip.spread.count(kind)
+    }
+  }
+
+  // Nothing leaves the bag during breakfast, and no earlier day's score changes.
+  claim every pub method except [next_day] { @climb == old @climb }
+
   // Only a tick tilts the cot, moves an item or advances a course.
   claim every pub method except [tick] {
     @game.world.slope == old @game.world.slope
@@ -47,6 +57,9 @@ pub fn App.next_morning(self) -> App { App.new(@seed +% 1) }
 
 // The dawn of the day that the climb has reached.
 pub fn App.at_dawn(take trip: Climb) -> App {
+  claim result.climb == trip and result.phase is :waiting
+  claim identical(result.game, Breakfast.new(trip.morning(), trip.dawn()))
+
   seed = trip.morning()
   var app = App { seed, game: Breakfast.new(seed, trip.dawn()), climb: trip }
   if app.selected_step() is none { app.select_next() }
@@ -58,8 +71,33 @@ pub fn App.new_climb(number: u32) -> App { App.at_dawn(Climb.new(number)) }
 pub fn App.next_day(take self) -> App {
   require @phase is :finished and @climb?.is_last_day() == false
 
+  // Today's score goes into the record, and the night neither adds a thing nor takes one away.
+  claim @climb is some(before)
+    and result.climb is some(after)
+    and after.earlier == before.earlier + [@game.outcome()]
+    and every kind: Kind {
+      after.bag.count(kind) + menu.count_aboard(result.game.world.items, kind)
+        == before.bag.count(kind) + menu.count_aboard(@game.world.items, kind)
+    }
+
   trip = @climb else panic("only a climb has days")
   App.at_dawn(trip.next_day(@game.outcome()))
+}
+
+// At any moment of a climb, each thing that was packed is in the bag, aboard, eaten or lost.
+pub proof fn everything_is_in_one_place(app: App, kind: Kind) {
+  claim if app.climb is some(trip) {
+    trip.bag.count(kind)
+        + menu.count_aboard(app.game.world.items, kind)
+        + app.game.world.items.count(thing => thing.kind == kind and thing.state is :eaten | :lost)
+        + climb.count_gone(trip.earlier, kind)
+      == climb.packed(kind)
+  }
+}
+
+// Day 1 begins just as the morning with the climb's number does.
+pub proof fn first_day_is_a_morning(number: u32) {
+  claim identical(App.new_climb(number).game, App.new(number).game)
 }
 
 // What's printed when the player quits.

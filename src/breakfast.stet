@@ -170,7 +170,18 @@ pub fn Breakfast.score(self) -> Score {
 }
 
 pub fn Breakfast.outcome(self) -> Outcome {
+  claim result.score == @score()
+  claim every kind: Kind {
+    result.count_gone(kind) + menu.count_aboard(@world.items, kind)
+      == @world.items.count(thing => thing.kind == kind)
+  }
+
   eaten = @world.items.filter(thing => thing.state is :eaten).map(thing => thing.kind)
+  prove every kind: Kind {
+    eaten.count(listed => listed == kind)
+      == @world.items.count(thing => thing.kind == kind and thing.state is :eaten)
+  }
+
   Outcome { score: @score(), eaten }
 }
 

@@ -81,9 +81,20 @@ pub fn Camp.new(seed: u32, dawn: Dawn = Dawn {}) -> Camp {
   rng.shuffle(edit places)
   var items = List<Item>()
   for i, kind in provisions {
+    invariant every any_kind: Kind {
+      items.count(thing => thing.kind == any_kind)
+        == min(dawn.spread.count(any_kind), provisions[..i].count(other => other == any_kind))
+    }
+
     if items.count(thing => thing.kind == kind) < dawn.spread.count(kind) {
       items.push(Item.new(kind, from_cm(places[i].0, places[i].1)))
     }
+  }
+
+  prove every kind: Kind {
+    provisions[..provisions.size].count(other => other == kind) == full_spread.count(kind)
+  } by {
+    cases kind
   }
 
   Camp.with_items(items, Partner.new(rng, dawn.pace), dawn.conditions)
@@ -94,6 +105,8 @@ pub fn Camp.with_items(
   take sleeper: Partner,
   conditions: Conditions = item.usual,
 ) -> Camp {
+  claim result.items == items
+
   var camp = Camp { player: zero, partner: sleeper, items, slope: zero, conditions }
   camp.player = cot.confine(camp.level_spot(), player_radius)
   camp
