@@ -81,13 +81,12 @@ pub fn Stage.shade(self, point: Point, goal: Shape?, seconds: F64) -> Rgb {
 pub fn Stage.sketch(self, point: Point, goal: Shape?) -> Str {
   position = @unproject(point)
   if not cot.contains(position) { return "░" }
-  if is_lit(position, goal) { ":" } else if @has_ice_at(position) { "*" } else { " " }
-}
+  if is_lit(position, goal) { return ":" }
 
-// On a frosty day, crystals are scattered over the floor. Each is as large as a cell at 80 by 24.
-fn Stage.has_ice_at(self, position: Vector) -> Bool {
-  (across, out) = (position.x.floor_div(5 * cm), position.y.floor_div(12 * cm))
-  @is_frosty and (across + 5 * out).floor_mod(13) == 0
+  // Frost is only shown around the edge, where it can't be mistaken for the level mark.
+  is_near_edge =
+    position.x.abs() > cot.half_length - 5 * cm or position.y.abs() > cot.half_width - 13 * cm
+  if @is_frosty and is_near_edge { "*" } else { " " }
 }
 
 fn is_lit(position: Vector, goal: Shape?) -> Bool {
@@ -112,7 +111,11 @@ fn Stage.floor_color(self, position: Vector, goal: Shape?) -> Rgb {
   drop = position.dot(@slope) / (100 * percent)
   (high, low) = if @is_frosty { (0x7C9CC0, 0x22344F) } else { (0x3F8F86, 0x0F3340) }
   fabric = mix(high, low, 0.5 + F64(drop / (4 * cm)) * 0.08)
-  if @has_ice_at(position) { mix(fabric, 0xFFFFFF, 0.4) } else { fabric }
+  if @is_frosty and has_crystal(position) { mix(fabric, 0x9CDCFF, 0.25) } else { fabric }
+}
+
+fn has_crystal(position: Vector) -> Bool {
+  (position.x.floor_div(5 * cm) + 5 * position.y.floor_div(6 * cm)).floor_mod(13) == 0
 }
 
 fn rock_color(x: F64, y: F64) -> Rgb {
