@@ -42,6 +42,7 @@ None.
 - Each Tea served makes the water 1.5 kg lighter from the next dawn. After the day when the water falls, Tea is off the menu.
 - On days 3 and 5, frost halves every grip, for starting and for sliding on. The hem stops as much as ever.
 - Each day Sam's rests, including the first, are another second shorter, but never under one second. On days 4 and 5 the warning lasts one second.
-- Each day waits for a key, and meanwhile shows the bag, the water's weight, any frost, and why any course is off.
+- Each day waits for a key, and meanwhile shows the bag, the water's weight, any frost, and why any course is off. Day 1 also says how to play, with the tip about the egg.
+- A frosty cot is blue with a white hem, or without colors has a border of `*`.
 - A day can't be replayed. On the fifth card, `r` starts the same climb again, and `n` the one numbered five higher, with 0 after the largest.
 - The total is always out of 20 courses. Quitting prints every day up to the one on the screen, even if that one hasn't begun.
