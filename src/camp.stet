@@ -93,8 +93,6 @@ pub fn Camp.new(seed: u32, dawn: Dawn = Dawn {}) -> Camp {
 
   prove every kind: Kind {
     provisions[..provisions.size].count(other => other == kind) == full_spread.count(kind)
-  } by {
-    cases kind
   }
 
   Camp.with_items(items, Partner.new(rng, dawn.pace), dawn.conditions)
