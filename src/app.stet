@@ -71,6 +71,9 @@ pub fn App.new_climb(number: u32) -> App { App.at_dawn(Climb.new(number)) }
 pub fn App.next_day(take self) -> App {
   require @phase is :finished and @climb?.is_last_day() == false
 
+  claim result.climb is some(tomorrow)
+    and identical(result.game, Breakfast.new(tomorrow.morning(), tomorrow.dawn()))
+
   // Today's score goes into the record, and the night neither adds a thing nor takes one away.
   claim @climb is some(before)
     and result.climb is some(after)
