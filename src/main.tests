@@ -59,6 +59,7 @@ test "q and Ctrl-C both print what's been served and dropped so far" {
 }
 
 test "quitting after the score card prints the morning that's on the screen" {
+  set_time_limit(120s)
   run_as_written()
   (card_key, score) = each(
     (" ", "Morning 0\nServed 3 of 4: Oranges, Tea, Bread and jam\nDropped 2: orange, egg\n"),

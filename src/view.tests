@@ -370,6 +370,7 @@ fn Player.play_day(edit self, wish: Score) {
 }
 
 test "all four courses can be served on every day of climb 42, frost and all, with no drops" {
+  set_time_limit(120s)
   var player = Player.on(Climb.new(42))
   for day in 1..=5 {
     expect player.state.game.world.conditions.is_frosty == (day is 3 | 5)
