@@ -1,7 +1,7 @@
 # Notes
 
 ## Open questions
-None.
+- Should starting over in a climb also undo what was eaten, dropped and served that day? The ticket that added it sends "the things" back to their starting places, but doesn't name rules 7 and 9, which a full undo would break. So for now only what's still aboard goes back, and the day's score stands. A full undo needs an exception to both rules.
 
 ## Rules that must always hold
 1. The cot leans toward the weight. Both climbers and every item aboard count, by weight and position, and nothing that's eaten or lost does.
@@ -13,6 +13,8 @@ None.
 7. All through a climb, each thing that we packed is in just one place: in the bag, aboard, eaten or lost. What's eaten or lost never comes back.
 8. Every rule of a morning holds on each day of a climb, with that day's weights, grips and menu.
 9. The climb's score lists each course served and each thing dropped once, under the day when it happened.
+10. However often I start over, the starting places and Sam's moves are the same as the first time.
+11. A breakfast that's under way only starts over when I press `r` in a pause.
 
 ## Other rules
 - Courses can be served in any order, whichever one is marked. There's no time limit.
@@ -30,6 +32,9 @@ None.
 - The stove is clamped to the cot. The kettle hangs from the bolt, so its weight doesn't tilt the cot.
 - The whole cot is always in sight, so the camera pulls back on a steep tilt. Names on the cot move aside rather than hide one another.
 - A morning's opening screen shows the ▼ and the + that it speaks of, and gives the tip about parking the egg.
+- At 80 by 24, the opening screen's line about `c` ends before the column of instructions begins.
+- The line that says "Paused." offers `r` and says what a `!` means, with room for Sam's warning beside it.
+- In a pause, `r` starts over, as often as I like: the cot hangs level, Sam starts from the first rest, the clock reads 0:00, and the game waits for a key. In a single morning that's a new game, just like `r` on the score card.
 - Once breakfast is over, everything stands still, so the score can't change. The score card waits up to a second and a half, so that the last thing that happened can be seen.
 - Quitting prints the score of the morning that's on the screen. Ctrl-C does too, and exits with 130.
 
@@ -44,5 +49,8 @@ None.
 - Each day Sam's rests, including the first, are another second shorter, but never under one second. On days 4 and 5 the warning lasts one second.
 - Each day waits for a key, and meanwhile shows the bag, the water's weight, any frost, and why any course is off. Day 1 also says how to play, with the tip about the egg.
 - A frosty cot is blue with a white hem, or without colors has a border of `*`.
-- A day can't be replayed. On the fifth card, `r` starts the same climb again, and `n` the one numbered five higher, with 0 after the largest.
+- Starting over keeps the day, with its frost, water weight and Sam. What's aboard goes back to its place at dawn, and I start where the cot now hangs level. What's eaten or lost stays so, its place stays empty, nothing comes out of the bag, and a served course stays served.
+- Starting over starts each half-made course over, but never takes one off the menu. So if Sam has eaten one orange and only one is aboard, the first still counts.
+- After starting over, the waiting screen goes by what's still aboard. Day 1 leaves out how to play if it has to say why a course is off.
+- A day can't be replayed once its breakfast is over, even from a pause just before its card. On the fifth card, `r` starts the same climb again, and `n` the one numbered five higher, with 0 after the largest.
 - The total is always out of 20 courses. Quitting prints every day up to the one on the screen, even if that one hasn't begun.
