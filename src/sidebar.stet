@@ -26,7 +26,7 @@ fn aim(has_colors: Bool) -> Text {
   "Shuffle to tilt it, and slide each ▼ item to the {patch}."
 }
 
-fn instructions(has_colors: Bool) -> List<Text> {
+pub fn instructions(has_colors: Bool) -> List<Text> {
   mark = if has_colors { "gray +" } else { "+" }
   [
     "You and Sam wake on a cot that hangs from one bolt.",

@@ -87,7 +87,8 @@ table warning(move: Move) -> Str {
 fn news_line(state: App) {
   ui.row(height: :fixed(1), () => {
     if offers_climb(state) {
-      ui.label(" Press an arrow key to wake up, or c to start a five-day climb.", style: Style {
+      // Any longer, and it would run on under the instructions at 80 columns.
+      ui.label(" Press an arrow key to wake up, c for a five-day climb.", style: Style {
         bold: true,
       })
     } else if state.phase is :waiting {

@@ -300,9 +300,21 @@ test "the best verdict on a climb takes every course and no drops" {
 
 test "the opening screen offers c, which starts the climb with that morning's number" {
   var player = Player.new(42)
-  player.expect_lines(["c to start a five-day climb"])
+  player.expect_lines(["c for a five-day climb"])
   player.press("c")
   expect player.state.climb == Climb.new(42) and player.state.phase is :waiting
+}
+
+test "the instructions are all in sight, and the line about c doesn't run on under them" {
+  has_colors = each(true, false)
+  var player = Player.new(42)
+  rows = player.screen(has_colors).lines()
+
+  // The sidebar is the last 24 columns, and this goes down as far as the line about c.
+  beside = rows[1..23].map(row => row.char_list().split_off(min(56, row.char_count())))
+  words = beside.map(chars => chars.map(char => "{char}").join("")).join(" ").words().list()
+  expect words.join(" ") == sidebar.instructions(has_colors).join(" ")
+  expect rows[22].contains("c for a five-day climb.")
 }
 
 test "c does nothing in play, in a pause, on a card or during a climb" {
@@ -313,7 +325,7 @@ test "c does nothing in play, in a pause, on a card or during a climb" {
   expect player.state.climb is none
 
   later_day.press("c")
-  expect later_day.screen().contains("Climb 42, Day 2") and not later_day.screen().contains("c to")
+  expect later_day.screen().contains("Climb 42, Day 2") and not later_day.screen().contains("c for")
 }
 
 test "the first dawn shows the bag and the water, and how to play" {
