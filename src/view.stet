@@ -94,7 +94,7 @@ fn news_line(state: App) {
     } else if state.phase is :waiting {
       ui.label(" Press an arrow key to wake up.", style: Style { bold: true })
     } else if state.phase is :paused {
-      ui.label(" Paused.", style: Style { bold: true })
+      ui.label(" Paused. A ! means too fast for the hem.", style: Style { bold: true })
     } else if state.news is some(news) {
       ui.label(" {news.text}", style: Style { color: if news.is_good { :green } else { :red } })
     }

@@ -2,6 +2,7 @@
 import ./cook
 import ./planner
 import ./staging { after_days, day_with }
+import ./vector { zero }
 
 type Player { state: App, session: ui.Session }
 
@@ -64,6 +65,20 @@ test "the player is warned before Sam moves" {
   player.press(" ")
   for _ in 0..9 * ticks_per_second { player.state.tick() }
   expect player.screen().contains(": go ") and player.state.game.world.partner.position == start
+}
+
+test "a pause says what a ! means, in full, beside any of Sam's warnings" {
+  var player = Player.new(42), move = each(Move.all)
+  player.press(" ")
+  while player.state.game.world.partner.plan()?.move != move {
+    expect player.state.game.ticks < 300 * ticks_per_second
+    if cook.lean_toward(player.state.game.world, zero) is some(way) { player.state.shuffle(way) }
+    player.state.tick()
+  }
+
+  expect not player.screen().contains("hem")
+  player.press(" ")
+  player.expect_lines(["Paused. A ! means too fast for the hem.  ", warning(move)])
 }
 
 test "each warning sends the player the other way from Sam" {
