@@ -39,15 +39,15 @@ pub type App {
   // Nothing leaves the bag during breakfast, and no earlier day's score changes.
   claim every pub method except [next_day] { @climb == old @climb }
 
-  // Only a tick tilts the cot, moves an item or advances a course.
-  claim every pub method except [tick] {
+  // Apart from starting over, only a tick tilts the cot, moves an item or advances a course.
+  claim every pub method except [tick, start_over] {
     @game.world.slope == old @game.world.slope
       and @game.world.items == old @game.world.items
       and @game.orders == old @game.orders
   }
 
-  // No key delays the score card, or takes it away.
-  claim every pub method except [tick] {
+  // Apart from starting over, no key delays the score card or takes it away.
+  claim every pub method except [tick, start_over] {
     @news == old @news and (@phase is :finished) == (old @phase is :finished)
   }
 
@@ -123,6 +123,12 @@ pub fn App.toggle_pause(edit self) {
     :playing => :paused
     :finished => :finished
   }
+}
+
+pub fn App.can_start_over(self) -> Bool { @phase is :paused and @climb is none }
+
+pub fn App.start_over(edit self) {
+  if @can_start_over() { self = App.new(@seed) }
 }
 
 // Selects the next course that can still be served, if there is one.

@@ -53,6 +53,7 @@ fn handle_input(edit state: App) {
   }
 
   if ui.is_pressed(:char(' ')) { state.toggle_pause() }
+  if ui.is_pressed(:char('r')) { state.start_over() }
   if offers_climb(state) and ui.is_pressed(:char('c')) { state = App.new_climb(state.seed) }
   if ui.is_pressed(:tab) { state.select_next() }
   if ui.is_pressed(:char('q')) { ui.quit() }
@@ -94,7 +95,8 @@ fn news_line(state: App) {
     } else if state.phase is :waiting {
       ui.label(" Press an arrow key to wake up.", style: Style { bold: true })
     } else if state.phase is :paused {
-      ui.label(" Paused. A ! means too fast for the hem.", style: Style { bold: true })
+      offer = if state.can_start_over() { " r starts over." } else { "" }
+      ui.label(" Paused.{offer} A ! means too fast for the hem.", style: Style { bold: true })
     } else if state.news is some(news) {
       ui.label(" {news.text}", style: Style { color: if news.is_good { :green } else { :red } })
     }

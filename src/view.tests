@@ -1,5 +1,6 @@
 // A Session runs the view with no terminal.
 import ./cook
+import ./menu { Order }
 import ./planner
 import ./staging { after_days, day_with }
 import ./vector { zero }
@@ -67,7 +68,7 @@ test "the player is warned before Sam moves" {
   expect player.screen().contains(": go ") and player.state.game.world.partner.position == start
 }
 
-test "a pause says what a ! means, in full, beside any of Sam's warnings" {
+test "a pause offers r and says what a ! means, in full, beside any of Sam's warnings" {
   var player = Player.new(42), move = each(Move.all)
   player.press(" ")
   while player.state.game.world.partner.plan()?.move != move {
@@ -78,7 +79,7 @@ test "a pause says what a ! means, in full, beside any of Sam's warnings" {
 
   expect not player.screen().contains("hem")
   player.press(" ")
-  player.expect_lines(["Paused. A ! means too fast for the hem.  ", warning(move)])
+  player.expect_lines(["Paused. r starts over. A ! means too fast for the hem.  ", warning(move)])
 }
 
 test "each warning sends the player the other way from Sam" {
@@ -413,4 +414,84 @@ test "all four courses can be served on every day of climb 42, frost and all, wi
     again.press(key)
     again.expect_lines(["Climb {number}, Day 1 of 5", "9 oranges", "1 mug", "Water: 8 kg"])
   }
+}
+
+// Presses the cook's keys for this course until `is_done`, and returns the screen after each.
+fn Player.cook_until(edit self, course: Course, is_done: fn(Order) -> Bool) -> List<Text> {
+  var screens = List<Text>()
+  while not is_done(@state.game.orders[Int(course)]) {
+    expect @state.game.ticks < 60 * ticks_per_second
+    step = @state.game.orders[Int(course)].next_step() else panic("it's been served")
+    way = if @state.game.ticks % cook.ticks_per_key == 0 {
+      cook.steer(@state.game.world, step)
+    } else {
+      none
+    }
+
+    if way is some(direction) { @state.shuffle(direction) }
+    @wait(1)
+    screens.push(@screen())
+  }
+
+  screens
+}
+
+test "after r in a pause with the mug half full, the morning looks and plays as a fresh one" {
+  var player = Player.new(42), fresh = Player.new(42)
+  player.press(" \t")
+  _ = player.cook_until(:tea, order => order.ticks_at_goal == 15)
+  player.expect_lines(["keep mug there: 50%"])
+  player.press(" r")
+  for has_colors in [true, false] { expect player.screen(has_colors) == fresh.screen(has_colors) }
+
+  player.press(" ")
+  fresh.press(" ")
+  screens = player.cook_until(:tea, order => order.steps_done == 1)
+  expect screens == fresh.cook_until(:tea, order => order.steps_done == 1)
+  expect player.state.game.world.items == fresh.state.game.world.items
+
+  // The thirtieth tick under the kettle fills the mug.
+  expect screens.count(text => text.contains("keep mug there")) == 29
+}
+
+test "after each start, the same first warning comes 8 seconds after waking" {
+  var player = Player.new(42), warnings = Set<Text>()
+  for _ in 0..4 {
+    player.press(" ")
+    player.wait(8 * ticks_per_second - 1)
+    expect not player.screen().contains(": go ")
+    player.wait(1)
+    expect player.screen().contains(": go ")
+    warnings.add(player.screen())
+    player.press(" r")
+    player.wait(10)
+  }
+
+  expect warnings.size == 1
+}
+
+test "r does nothing while a breakfast is waiting to begin, or in play" {
+  var player = Player.new(42), other = Player.new(42)
+  for keys in ["\t", "l"] {
+    player.press("{keys}r")
+    other.press(keys)
+    expect player.screen() == other.screen()
+    player.wait(ticks_per_second)
+    other.wait(ticks_per_second)
+  }
+
+  player.press("r")
+  expect player.screen() == other.screen()
+  player.wait(ticks_per_second)
+  player.expect_lines(["0:02"])
+}
+
+test "in a single morning, r in a pause brings back what was dropped, as on the score card" {
+  var player = Player.new(1), fresh = Player.new(1)
+  is_over = each(false, true)
+  player.press("l".repeat(20) + "j".repeat(20))
+  while player.state.falls.is_empty() or player.state.game.is_over() != is_over { player.wait(1) }
+  player.press(" r")
+  expect player.screen() == fresh.screen() and player.state.report() == fresh.state.report()
+  expect player.state.falls.is_empty() and player.state.news is none
 }
