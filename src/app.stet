@@ -1,6 +1,6 @@
 // A game as the player meets it: pausing, the course in hand, the news and things in mid-fall.
 import ./breakfast { Breakfast }
-import ./camp { Direction }
+import ./camp { Camp, Direction }
 import ./climb { Climb }
 import ./cot { ticks_per_second }
 import ./item { Kind, Motion }
@@ -60,8 +60,11 @@ pub fn App.at_dawn(take trip: Climb) -> App {
   claim result.climb == trip and result.phase is :waiting
   claim identical(result.game, Breakfast.new(trip.morning(), trip.dawn()))
 
-  seed = trip.morning()
-  var app = App { seed, game: Breakfast.new(seed, trip.dawn()), climb: trip }
+  App.before_waking(trip, Breakfast.new(trip.morning(), trip.dawn()))
+}
+
+fn App.before_waking(take trip: Climb, take game: Breakfast) -> App {
+  var app = App { seed: trip.morning(), game, climb: trip }
   if app.selected_step() is none { app.select_next() }
   app
 }
@@ -125,10 +128,21 @@ pub fn App.toggle_pause(edit self) {
   }
 }
 
-pub fn App.can_start_over(self) -> Bool { @phase is :paused and @climb is none }
+// The player can pause just before the card comes, when a day of a climb is already settled.
+pub fn App.can_start_over(self) -> Bool {
+  @phase is :paused and (@climb is none or not @game.is_over())
+}
 
+// A single morning becomes a new game. A climb goes on, so its day keeps what's gone or served.
 pub fn App.start_over(edit self) {
-  if @can_start_over() { self = App.new(@seed) }
+  if not @can_start_over() { return }
+
+  if @climb is some(trip) {
+    @game.start_over(Camp.new(trip.morning(), trip.dawn()))
+    self = App.before_waking(trip, @game)
+  } else {
+    self = App.new(@seed)
+  }
 }
 
 // Selects the next course that can still be served, if there is one.

@@ -1,8 +1,10 @@
 import random
 import ./breakfast { Score }
 import ./cook
+import ./cot { percent }
 import ./menu { Course }
 import ./staging { after_days, day_with }
+import ./vector { zero }
 
 fn App.wait(edit self, ticks: Int) {
   for _ in 0..ticks { @tick() }
@@ -154,8 +156,30 @@ fn Ledger.expect_dawn_of(self, app: App) {
   ]
 }
 
-// The cook plays for a while, and then the player lurches about until breakfast is over.
+// Starts over, and compares that with how things stood just before, and at dawn.
+fn App.pause_and_start_over(edit self, dawn: Camp) {
+  before = @game
+  @toggle_pause()
+  @start_over()
+  world = @game.world
+  expect @phase is :waiting and @game.ticks == 0 and @news is none and @falls.is_empty()
+  expect @game.outcome() == before.outcome() and @selected_step() is not none
+  expect world.balance().length() < percent / 10 and world.slope.length() == 0
+  expect world.partner.position == dawn.partner.position
+  expect world.partner.activity == dawn.partner.activity
+  for i, thing in before.world.items {
+    expect world.items[i] == if thing.state is :aboard(_) { dawn.items[i] } else { thing }
+  }
+
+  for i, order in before.orders {
+    expect @game.orders[i].status(world) == order.status(before.world)
+  }
+}
+
+// The cook plays for a while, and then the player lurches about until breakfast is over, and now
+// and then starts over.
 fn App.play_badly(edit self, careful_seconds: Int, edit rng: random.Rng) {
+  dawn = @game.world
   @toggle_pause()
   for _ in 0..careful_seconds * ticks_per_second / cook.ticks_per_key {
     if cook.choose_direction(@game) is some(direction) { @shuffle(direction) }
@@ -164,6 +188,11 @@ fn App.play_badly(edit self, careful_seconds: Int, edit rng: random.Rng) {
 
   while @phase is not :finished {
     expect @game.ticks < 3600 * ticks_per_second
+    if not @game.is_over() and rng.below(8) == 0 {
+      @pause_and_start_over(dawn)
+      @toggle_pause()
+    }
+
     direction = Direction.all[rng.below(4)]
     for _ in 0..rng.below(30) { @shuffle(direction) }
     @wait(2 * ticks_per_second)
@@ -183,5 +212,23 @@ test "in any climb, each dawn and the score agree with a plain ledger" (number: 
     ledger.scores.push(app.game.score())
     expect app.climb?.scores(app.game.score()) == ledger.scores
     if day < 5 { app = app.next_day() }
+  }
+}
+
+test "however often a day starts over, Sam makes the same moves" (number: u32) {
+  var app = App.at_dawn(after_days(number, List.filled(each(0..5), day_with([]))))
+  dawn = app.game.world
+  for _ in 0..3 {
+    var sam = copy dawn.partner
+    app.toggle_pause()
+    for _ in 0..25 * ticks_per_second {
+      if cook.lean_toward(app.game.world, zero) is some(direction) { app.shuffle(direction) }
+      app.tick()
+      sam.tick()
+      expect app.game.world.partner.activity == sam.activity
+      if app.game.is_over() { return }
+    }
+
+    app.pause_and_start_over(dawn)
   }
 }

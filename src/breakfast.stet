@@ -18,11 +18,15 @@ pub type Breakfast {
   // Once breakfast is over, everything stands still.
   claim every method { (old self).has_more_to_serve() or identical(self, old self) }
 
-  // No step is undone, and a course that's off the menu stays so.
+  // Only starting over undoes a step.
+  claim every method except [start_over] {
+    every i, before in old @orders { @orders[i].steps_done >= before.steps_done }
+  }
+
+  // A course that's off the menu stays so.
   claim every method {
     every i, before in old @orders {
-      @orders[i].steps_done >= before.steps_done
-        and (@orders[i].is_spoiled(@world.items) or not before.is_spoiled(old @world.items))
+      @orders[i].is_spoiled(@world.items) or not before.is_spoiled(old @world.items)
     }
   }
 
@@ -78,6 +82,15 @@ pub fn Breakfast.shuffle(edit self, direction: Direction) {
   claim @world.items == old @world.items and @orders == old @orders
 
   if not @is_over() { @world.shuffle(direction) }
+}
+
+// Begins again with what's still aboard. `first` is this morning's camp at dawn.
+pub fn Breakfast.start_over(edit self, first: Camp) {
+  if @is_over() { return }
+
+  @ticks = 0
+  @world.start_over(first)
+  for edit order in @orders { order.start_over(@world) }
 }
 
 pub fn Breakfast.tick(edit self) {

@@ -125,6 +125,29 @@ test "a day later, there's still time to serve a course" {
   expect game.score() == Score { served: [:toast], dropped: [] }
 }
 
+test "starting over undoes an eaten orange's step, unless too few are left to do without it" {
+  (oranges, steps_done) = each((3, 0), (2, 1))
+  things = [(Kind.orange, -3, 0), (Kind.orange, 60, 0), (Kind.orange, 90, 0)]
+  var game = game_with(things[..oranges])
+  first = game.world
+  game.tick()
+  expect game.orders[0].steps_done == 1
+
+  game.start_over(first)
+  expect game.outcome().eaten == [:orange] and game.orders[0].status(game.world) is :open
+  expect game.orders[0].steps_done == steps_done
+}
+
+test "starting over empties the mug and cools the pan, whether they're half done or done" {
+  var game = game_with([(:mug, 28, -42), (:pan, 85, 38), (:egg, 0, 50)])
+  (first, orders) = (game.world, game.orders)
+  for _ in 0..each(15, 30) { game.tick() }
+  expect game.orders[1] != orders[1] and game.orders[3] != orders[3]
+
+  game.start_over(first)
+  expect game.orders == orders
+}
+
 test "nothing changes once breakfast is over" {
   finished = cooked(3)
   var game = copy finished

@@ -110,6 +110,16 @@ pub fn Camp.with_items(
   camp
 }
 
+// Puts Sam and all that's still aboard back as they were in `first`, which is this camp at dawn.
+pub fn Camp.start_over(edit self, first: Camp) {
+  var items = first.items
+  for i, thing in @items {
+    if thing.state is not :aboard(_) { items[i] = thing }
+  }
+
+  self = Camp.with_items(items, first.partner, @conditions)
+}
+
 pub fn Camp.player_shape(self) -> Shape { Shape { center: @player, radius: player_radius } }
 
 // Where the player would have to be for the cot to hang level.

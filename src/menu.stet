@@ -136,6 +136,13 @@ pub fn Order.new(course: Course, is_kettle_full: Bool = true) -> Order {
   Order { course, lacks_water: course is :tea and not is_kettle_full }
 }
 
+// A served course stays served. An eaten orange doesn't come back, so it still counts if there
+// are too few left to do without it.
+pub fn Order.start_over(edit self, world: Camp) {
+  afresh = Order { course: @course, lacks_water: @lacks_water }
+  if @status(world) is :open and afresh.status(world) is :open { self = afresh }
+}
+
 // Returns none once the course is served.
 pub fn Order.next_step(self) -> Step? { @course.steps().get(@steps_done) }
 

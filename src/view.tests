@@ -495,3 +495,52 @@ test "in a single morning, r in a pause brings back what was dropped, as on the 
   expect player.screen() == fresh.screen() and player.state.report() == fresh.state.report()
   expect player.state.falls.is_empty() and player.state.news is none
 }
+
+test "r in a pause starts the same day of a climb over, and the earlier days' scores stand" {
+  var player = Player.on(after_days(42, [day_with(Course.all), day_with(Course.all)]))
+  dawn = player.screen()
+  player.press(" ")
+  player.wait(ticks_per_second)
+  player.press(" ")
+  player.expect_lines(["0:01", "Paused. r starts over."])
+  player.press("r")
+  expect player.screen() == dawn
+  player.expect_lines(["Day 3 of 5", "wake up", "0:00", "Frost", "Water: 5 kg"])
+  player.expect_lines(["5 oranges", "2 eggs", "2 jams", "2 breads", "1 mug"])
+  expect player.state.report() == """
+    Climb 42
+    Day 1: Served 4 of 4: Oranges, Tea, Bread and jam, Fried egg. Dropped 0: nothing.
+    Day 2: Served 4 of 4: Oranges, Tea, Bread and jam, Fried egg. Dropped 0: nothing.
+    Day 3: Served 0 of 4: nothing. Dropped 0: nothing.
+    Total: served 8 of 20, dropped 0.
+    """
+}
+
+test "in a climb, what was served and dropped before starting over is still in the day's score" {
+  var player = Player.on(Climb.new(0))
+  player.press(" ")
+  while player.state.game.score().served.size < 2 {
+    if cook.choose_direction(player.state.game) is some(way) { player.state.shuffle(way) }
+    for _ in 0..cook.ticks_per_key { player.state.tick() }
+  }
+
+  player.press(" r")
+  player.expect_lines(["wake up", "Served 2 of 4   Dropped 1   0:00", "9 oranges", "Water: 8 kg"])
+  expect player.state.report().contains("Day 1: Served 2 of 4: Oranges, Tea. Dropped 1: orange.")
+  player.press(" ")
+  player.expect_lines(["✓ Oranges", "✓ Tea", "▶ Bread and jam", "orange eaten, lost"])
+}
+
+test "a pause just before a day's card doesn't offer r, and r does nothing then or on the card" {
+  var player = Player.on(Climb.new(42))
+  player.press("l".repeat(20) + "j".repeat(20))
+  while not player.state.game.is_over() { player.wait(1) }
+  player.press(" r")
+  player.expect_lines(["Paused. A ! means"])
+
+  player.press(" ")
+  player.wait(2 * ticks_per_second)
+  card = player.screen()
+  player.press("r")
+  expect card.contains("Day 1 of 5: breakfast is over") and player.screen() == card
+}
