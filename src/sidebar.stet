@@ -53,25 +53,31 @@ pub fn show(state: App, has_colors: Bool) {
 fn briefing(state: App, trip: Climb, has_colors: Bool) {
   world = state.game.world
   ui.column(() => bag_list(trip.bag))
-  has_water = trip.spread.count(:water) > 0
+  has_water = count_left(world, :water) > 0
   ui.label(if has_water { "Water: {world.conditions.water_kilos()} kg" } else { "Water: none" })
   if world.conditions.is_frosty {
     ui.text("Frost: every grip is halved today.", style: Style { color: :cyan, bold: true })
   }
 
-  // Nothing is off on the first day, which leaves room for a player who started with --climb.
-  if trip.day() == 1 {
+  // This is for a player who started with --climb. It only fits while nothing is off.
+  spoiled = state.game.orders.filter(order => order.status(world) is :spoiled)
+  if trip.day() == 1 and spoiled.is_empty() {
     ui.text("What falls off the cot is gone for good.")
     ui.text(aim(has_colors))
     ui.text("Anything fast jumps the hem, so {egg_tip}")
   }
 
-  for order in state.game.orders.filter(order => order.status(world) is :spoiled) {
-    reasons = order.shortages(world).map(kind => shortage(kind, trip.spread.count(kind)))
-    ui.column(() => {
-      course_entry("✗ {order.course.title} is off:", reasons.join(", "), Style { color: :red })
-    })
+  for order in spoiled {
+    reasons = order.shortages(world).map(kind => shortage(kind, count_left(world, kind)))
+    colon = if order.course is :toast { "" } else { ":" }  // The longest title leaves no room.
+    heading = "✗ {order.course.title} is off{colon}"
+    ui.column(() => course_entry(heading, reasons.join(", "), Style { color: :red }))
   }
+}
+
+// After starting over, this can be less than was laid out at dawn.
+fn count_left(world: Camp, kind: Kind) -> Size {
+  world.items.count(thing => thing.kind == kind and thing.state is :aboard(_))
 }
 
 fn bag_list(bag: Stock) {

@@ -4,6 +4,7 @@ import ./menu { Order }
 import ./planner
 import ./staging { after_days, day_with }
 import ./vector { zero }
+import ./item { Kind }
 
 type Player { state: App, session: ui.Session }
 
@@ -543,4 +544,37 @@ test "a pause just before a day's card doesn't offer r, and r does nothing then 
   card = player.screen()
   player.press("r")
   expect card.contains("Day 1 of 5: breakfast is over") and player.screen() == card
+}
+
+test "after starting over, the waiting screen goes by what's still aboard, and it all fits" {
+  earlier = List.filled(each(0, 2), day_with([]))
+  var seen = Set<Text>()
+  for number in 0..12 {
+    var player = Player.on(after_days(u32(number), earlier))
+    for keys in ["l", "j", "h", "ll", "lj"] {
+      player.press(keys.repeat(20))
+      for _ in 0..5 * ticks_per_second / 2 { player.state.tick() }
+      if player.state.game.is_over() { break }
+
+      player.press(" r")
+      game = copy player.state.game
+      var lines: List<Text> = [
+        if game.score().dropped.has(:water) { "Water: none" } else { "Water: 8 kg" },
+      ]
+      for kind in [Kind.egg, :mug, :jam, :bread, :pan] {
+        if game.score().dropped.has(kind) and game.score().served.is_empty() {
+          lines.push("no {kind.name}")
+        }
+      }
+
+      if game.orders.all(order => order.status(game.world) is not :spoiled) and earlier.is_empty() {
+        lines.push("for the pan.")
+      }
+
+      player.expect_lines(lines.map(line => line[..]))
+      seen.extend(lines)
+    }
+  }
+
+  expect seen.has("Water: none") and seen.has("no egg") and seen.has("no bread")
 }
