@@ -30,10 +30,16 @@ pub type App {
   claim if @phase is :finished { not @game.has_more_to_serve() }
 
   // A day of a climb is played with that day's things, weights and grips.
-  claim if @climb is some(trip) {
-    @game.world.conditions == trip.dawn().conditions and every kind: Kind {
-      @game.world.items.count(thing => thing.kind == kind) == trip.spread.count(kind)
-    }
+  claim if @climb is some(trip) { is_day_of(trip, @game) }
+
+  // A single morning keeps its number.
+  claim every pub method {
+    if @climb is none { @seed == old @seed }
+  }
+
+  // Only starting over turns the clock back, or makes the game wait for a key again.
+  claim every pub method except [start_over] {
+    @game.ticks >= old @game.ticks and (@phase is not :waiting or old @phase is :waiting)
   }
 
   // Nothing leaves the bag during breakfast, and no earlier day's score changes.
@@ -51,6 +57,17 @@ pub type App {
     @news == old @news and (@phase is :finished) == (old @phase is :finished)
   }
 
+// The camp as it was when the climb's current day first dawned.
+spec fn first_camp(trip: Climb) -> Camp { Breakfast.new(trip.morning(), trip.dawn()).world }
+
+spec fn is_day_of(trip: Climb, game: Breakfast) -> Bool {
+  game.world.conditions == trip.dawn().conditions
+    and camp.keeps_account(first_camp(trip).items, game.world.items)
+    and every kind: Kind {
+      game.world.items.count(thing => thing.kind == kind) == trip.spread.count(kind)
+    }
+}
+
 pub fn App.new(seed: u32) -> App { App { seed, game: Breakfast.new(seed) } }
 
 pub fn App.next_morning(self) -> App { App.new(@seed +% 1) }
@@ -59,11 +76,16 @@ pub fn App.next_morning(self) -> App { App.new(@seed +% 1) }
 pub fn App.at_dawn(take trip: Climb) -> App {
   claim result.climb == trip and result.phase is :waiting
   claim identical(result.game, Breakfast.new(trip.morning(), trip.dawn()))
+  claim every kind: Kind {
+    menu.count_aboard(result.game.world.items, kind) == trip.spread.count(kind)
+  }
 
   App.before_waking(trip, Breakfast.new(trip.morning(), trip.dawn()))
 }
 
 fn App.before_waking(take trip: Climb, take game: Breakfast) -> App {
+  proved require is_day_of(trip, game)
+
   var app = App { seed: trip.morning(), game, climb: trip }
   if app.selected_step() is none { app.select_next() }
   app
@@ -135,6 +157,22 @@ pub fn App.can_start_over(self) -> Bool {
 
 // A single morning becomes a new game. A climb goes on, so its day keeps what's gone or served.
 pub fn App.start_over(edit self) {
+  claim if old @phase is not :paused { identical(self, old self) }
+  claim if old @phase is :paused and @climb is none { identical(self, App.new(old @seed)) }
+  claim if old @phase is :paused and @climb is some(trip) {
+    if (old @game).has_more_to_serve() {
+      @phase is :waiting and breakfast.is_started_over(first_camp(trip), old @game, @game)
+    } else {
+      identical(self, old self)
+    }
+  }
+
+  // It's no way to get a thing back in a climb, or to change the day's score.
+  claim if @climb is not none {
+    camp.keeps_account(old @game.world.items, @game.world.items)
+      and every i, order in @game.orders { order.is_served() == (old @game.orders)[i].is_served() }
+  }
+
   if not @can_start_over() { return }
 
   if @climb is some(trip) {

@@ -84,13 +84,39 @@ pub fn Breakfast.shuffle(edit self, direction: Direction) {
   if not @is_over() { @world.shuffle(direction) }
 }
 
+pub spec fn is_started_over(first: Camp, before: Breakfast, after: Breakfast) -> Bool {
+  after.ticks == 0
+    and camp.is_laid_out_again(first, before.world, after.world)
+    and every i, order in before.orders {
+      menu.is_fair_restart(order, after.orders[i], after.world.items)
+    }
+}
+
 // Begins again with what's still aboard. `first` is this morning's camp at dawn.
 pub fn Breakfast.start_over(edit self, first: Camp) {
+  proved require camp.keeps_account(first.items, @world.items)
+  claim if (old self).has_more_to_serve() { is_started_over(first, old self, self) }
+
   if @is_over() { return }
 
   @ticks = 0
   @world.start_over(first)
-  for edit order in @orders { order.start_over(@world) }
+  prove every order in @orders {
+    order.can_be_served(@world.items) == order.can_be_served(old @world.items)
+  } by {
+    menu.more_items_never_hurt(order, @world.items, old @world.items)
+    menu.more_items_never_hurt(order, old @world.items, @world.items)
+  }
+
+  for index in 0..@orders.size {
+    invariant every i in 0..index {
+      menu.is_fair_restart((old @orders)[i], @orders[i], @world.items)
+    }
+
+    invariant every i in index..@orders.size { @orders[i] == (old @orders)[i] }
+
+    @orders[index].start_over(@world)
+  }
 }
 
 pub fn Breakfast.tick(edit self) {

@@ -110,8 +110,21 @@ pub fn Camp.with_items(
   camp
 }
 
+// Whether the cot is level, with Sam and what's aboard as in `first`, and what's gone still gone.
+pub spec fn is_laid_out_again(first: Camp, before: Camp, after: Camp) -> Bool {
+  after.slope == zero
+    and identical(after.partner, first.partner)
+    and after.items.size == before.items.size
+    and every i, thing in before.items {
+      after.items[i] == if thing.state is :aboard(_) { first.items[i] } else { thing }
+    }
+}
+
 // Puts Sam and all that's still aboard back as they were in `first`, which is this camp at dawn.
 pub fn Camp.start_over(edit self, first: Camp) {
+  proved require keeps_account(first.items, @items)
+  claim is_laid_out_again(first, old self, self)
+
   var items = first.items
   for i, thing in @items {
     if thing.state is not :aboard(_) { items[i] = thing }

@@ -139,6 +139,8 @@ pub fn Order.new(course: Course, is_kettle_full: Bool = true) -> Order {
 // A served course stays served. An eaten orange doesn't come back, so it still counts if there
 // are too few left to do without it.
 pub fn Order.start_over(edit self, world: Camp) {
+  claim is_fair_restart(old self, self, world.items)
+
   afresh = Order { course: @course, lacks_water: @lacks_water }
   if @status(world) is :open and afresh.status(world) is :open { self = afresh }
 }
