@@ -105,18 +105,9 @@ pub fn Breakfast.start_over(edit self, first: Camp) {
     order.can_be_served(@world.items) == order.can_be_served(old @world.items)
   } by {
     menu.more_items_never_hurt(order, @world.items, old @world.items)
-    menu.more_items_never_hurt(order, old @world.items, @world.items)
   }
 
-  for index in 0..@orders.size {
-    invariant every i in 0..index {
-      menu.is_fair_restart((old @orders)[i], @orders[i], @world.items)
-    }
-
-    invariant every i in index..@orders.size { @orders[i] == (old @orders)[i] }
-
-    @orders[index].start_over(@world)
-  }
+  for edit order in @orders { order.start_over(@world) }
 }
 
 pub fn Breakfast.tick(edit self) {
@@ -164,6 +155,8 @@ pub fn Breakfast.tick(edit self) {
     // No two courses call for the same kind of item, so what one eats can't change another's
     // credit.
     invariant every i in 0..index { menu.is_fair_credit((old @orders)[i], @orders[i], moved) }
+
+    // Nor can it take a course off the menu.
     invariant every i, order in @orders {
       order.is_spoiled(@world.items) == (old @orders)[i].is_spoiled(moved.items)
     }
