@@ -100,6 +100,54 @@ test "quitting a climb prints every day up to the one on the screen" {
     """)
 }
 
+// Schedules keys that throw things off until the day's card comes, and then `n`. Returns a time
+// just after that.
+fn wreck_day_and_go_on(start: Duration) -> Duration {
+  Stdin.after(start, " ")
+  var time = start + 25ms
+  for key in ["l", "j", "h", "k", "l", "j"] {
+    Stdin.after(time, key.repeat(30))
+    time += 5s
+  }
+
+  Stdin.after(time, "n")
+  time + 1s
+}
+
+test "Ctrl-C prints each finished climb, oldest first, and then the one on the screen" {
+  set_time_limit(120s)
+  run_as_written()
+  Env.arguments = ["--climb", "15"]
+  var time = 1s
+  for _ in 0..10 { time = wreck_day_and_go_on(time) }
+  Stdin.after(time, "l r")
+  Stdin.after(wreck_day_and_go_on(time + 1s), "\x03")
+  expect main() == 130
+  expect Stdout.out.ends_with("""
+    Climb 15
+    Day 1: Served 1 of 4: Bread and jam. Dropped 4: orange, orange, egg, mug.
+    Day 2: Served 0 of 4: nothing. Dropped 6: orange, orange, mug, jam, water, pan.
+    Day 3: Served 0 of 4: nothing. Dropped 5: orange, orange, egg, jam, bread.
+    Day 4: Served 0 of 4: nothing. Dropped 5: orange, orange, egg, jam, bread.
+    Day 5: Served 0 of 4: nothing. Dropped 4: orange, orange, egg, bread.
+    Total: served 1 of 20, dropped 24.
+
+    Climb 20
+    Day 1: Served 0 of 4: nothing. Dropped 8: orange, orange, orange, egg, mug, jam, water, pan.
+    Day 2: Served 0 of 4: nothing. Dropped 4: orange, orange, egg, bread.
+    Day 3: Served 0 of 4: nothing. Dropped 5: orange, orange, egg, mug, jam.
+    Day 4: Served 0 of 4: nothing. Dropped 5: orange, orange, egg, jam, bread.
+    Day 5: Served 0 of 4: nothing. Dropped 4: orange, orange, jam, bread.
+    Total: served 0 of 20, dropped 26.
+
+    Climb 25
+    Day 1: Served 0 of 4: nothing. Dropped 9: orange, orange, orange, egg, mug, jam, water, bread, pan.
+    Day 2: Served 0 of 4: nothing. Dropped 0: nothing.
+    Total: served 0 of 20, dropped 9.
+
+    """)
+}
+
 test "a climb needs no number" {
   run_as_written()
   Env.arguments = ["--climb"]

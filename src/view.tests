@@ -417,6 +417,31 @@ test "all four courses can be served on every day of climb 42, frost and all, wi
   }
 }
 
+test "after Space and r on the fifth card, quitting still prints the climb that was finished" {
+  feast = Score { served: Course.all, dropped: [] }
+  var player = Player.on(after_days(42, List.filled(4, day_with(Course.all))))
+  player.play_day(feast)
+  finished = """
+    Climb 42
+    Day 1: Served 4 of 4: Oranges, Tea, Bread and jam, Fried egg. Dropped 0: nothing.
+    Day 2: Served 4 of 4: Oranges, Tea, Bread and jam, Fried egg. Dropped 0: nothing.
+    Day 3: Served 4 of 4: Oranges, Tea, Bread and jam, Fried egg. Dropped 0: nothing.
+    Day 4: Served 4 of 4: Oranges, Tea, Bread and jam, Fried egg. Dropped 0: nothing.
+    Day 5: Served 4 of 4: Oranges, Tea, Bread and jam, Fried egg. Dropped 0: nothing.
+    Total: served 20 of 20, dropped 0.
+    """
+  expect player.state.report() == finished
+
+  player.press(" rq")
+  expect player.session.has_quit() and player.state.report() == """
+    {finished}
+
+    Climb 42
+    Day 1: Served 0 of 4: nothing. Dropped 0: nothing.
+    Total: served 0 of 20, dropped 0.
+    """
+}
+
 // Presses the cook's keys for this course until `is_done`, and returns the screen after each.
 fn Player.cook_until(edit self, course: Course, is_done: fn(Order) -> Bool) -> List<Text> {
   var screens = List<Text>()
