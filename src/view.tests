@@ -1,4 +1,5 @@
 // A Session runs the view with no terminal.
+import random
 import ./cook
 import ./menu { Order }
 import ./planner
@@ -440,6 +441,38 @@ test "after Space and r on the fifth card, quitting still prints the climb that 
     Day 1: Served 0 of 4: nothing. Dropped 0: nothing.
     Total: served 0 of 20, dropped 0.
     """
+}
+
+test "whatever is pressed, quitting prints each finished climb once and in order" (number: u32) {
+  var player = Player.new(number), rng = random.new(number), finished = List<Text>()
+  player.press("c")
+  var was_on_fifth_card = false
+  while finished.size < 3 {
+    expect player.state.game.ticks < 3600 * ticks_per_second
+
+    // The screen is read after each key or lurch, so that no fifth card goes unseen.
+    if rng.below(2) == 0 {
+      player.session.send_keys([" ", "r", " r", "n", "c", "\t"][rng.below(6)])
+    } else {
+      direction = Direction.all[rng.below(4)]
+      for _ in 0..30 { player.state.shuffle(direction) }
+      for _ in 0..rng.below(8 * ticks_per_second) { player.state.tick() }
+    }
+
+    screen = player.screen(has_colors: false)
+
+    trip = player.state.climb else panic("a climb never turns into a single morning")
+    score = player.state.game.score()
+    is_on_fifth_card = screen.contains("the climb is over")
+    if is_on_fifth_card and not was_on_fifth_card {
+      expect screen.contains(trip.total(score).line())
+      finished.push(trip.report(score))
+    }
+
+    unfinished: List<Text> = if is_on_fifth_card { [] } else { [trip.report(score)] }
+    expect player.state.report() == (finished + unfinished).join("\n\n")
+    was_on_fifth_card = is_on_fifth_card
+  }
 }
 
 // Presses the cook's keys for this course until `is_done`, and returns the screen after each.
