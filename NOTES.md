@@ -15,6 +15,7 @@
 9. The climb's score lists each course served and each thing dropped once, under the day when it happened.
 10. However often I start over, the starting places and Sam's moves are the same as the first time.
 11. A breakfast that's under way only starts over when I press `r` in a pause.
+12. Quitting prints every climb that I've finished since starting the game, once each and in order, with the score that its fifth card showed.
 
 ## Other rules
 - Courses can be served in any order, whichever one is marked. There's no time limit.
@@ -54,3 +55,4 @@
 - After starting over, the waiting screen goes by what's still aboard. Day 1 leaves out how to play if it has to say why a course is off.
 - A day can't be replayed once its breakfast is over, even from a pause just before its card. On the fifth card, `r` starts the same climb again, and `n` the one numbered five higher, with 0 after the largest.
 - The total is always out of 20 courses. Quitting prints every day up to the one on the screen, even if that one hasn't begun.
+- Before that, quitting prints each climb that I left by `r` or `n` on its fifth card, just as `q` on that card would have, and an empty line after each. Ctrl-C does too. Nothing is saved between runs.

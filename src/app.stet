@@ -1,5 +1,5 @@
 // A game as the player meets it: pausing, the course in hand, the news and things in mid-fall.
-import ./breakfast { Breakfast }
+import ./breakfast { Breakfast, Score }
 import ./camp { Camp, Direction }
 import ./climb { Climb }
 import ./cot { ticks_per_second }
@@ -17,10 +17,14 @@ pub data News { text: Text, is_good: Bool, age: Size = 0 }
 // An item that's already lost, but is still in sight. `motion` is from its last tick aboard.
 pub data Fall { kind: Kind, motion: Motion, age: Size = 0 }
 
+// A climb that was left on its fifth card, with the score of its fifth day.
+pub data PastClimb { trip: Climb, last_score: Score }
+
 pub type App {
   pub readonly seed: u32,
   pub readonly game: Breakfast,
-  pub readonly climb: Climb? = none,  // none in a single morning
+  pub readonly climb: Climb? = none,               // none in a single morning
+  pub readonly past_climbs: List<PastClimb> = [],  // oldest first
   pub readonly phase: Phase = :waiting,
   pub readonly selected: Size = 0,  // the order whose item and goal are marked
   pub readonly news: News? = none,
@@ -109,7 +113,16 @@ pub fn App.next_day(take self) -> App {
     }
 
   trip = @climb else panic("only a climb has days")
-  App.at_dawn(trip.next_day(@game.outcome()))
+  App { ..App.at_dawn(trip.next_day(@game.outcome())), past_climbs: @past_climbs }
+}
+
+// Leaves the fifth card for the first dawn of the climb with this number.
+pub fn App.next_climb(take self, number: u32) -> App {
+  require @phase is :finished and @climb?.is_last_day() == true
+
+  trip = @climb else panic("only a climb has a fifth card")
+  finished = PastClimb { trip, last_score: @game.score() }
+  App { ..App.new_climb(number), past_climbs: @past_climbs + [finished] }
 }
 
 // At any moment of a climb, each thing that was packed is in the bag, aboard, eaten or lost.
@@ -131,7 +144,11 @@ pub proof fn first_day_is_a_morning(number: u32) {
 // What's printed when the player quits.
 pub fn App.report(self) -> Text {
   score = @game.score()
-  if @climb is some(trip) { return trip.report(score) }
+  if @climb is some(trip) {
+    reports = @past_climbs.map(past => past.trip.report(past.last_score)) + [trip.report(score)]
+    return reports.join("\n\n")
+  }
+
   "Morning {@seed}\n{score.served_line()}\n{score.dropped_line()}"
 }
 
@@ -177,7 +194,7 @@ pub fn App.start_over(edit self) {
 
   if @climb is some(trip) {
     @game.start_over(Camp.new(trip.morning(), trip.dawn()))
-    self = App.before_waking(trip, @game)
+    self = App { ..App.before_waking(trip, @game), past_climbs: @past_climbs }
   } else {
     self = App.new(@seed)
   }

@@ -154,9 +154,9 @@ fn day_card(edit state: App, trip: Climb) {
       if trip.is_last_day() {
         ui.text(climb_verdict(trip.total(score)))
         next_number = trip.number +% u32(climb.days)
-        if ui.is_pressed(:char('n'), help: "next climb") { state = App.new_climb(next_number) }
+        if ui.is_pressed(:char('n'), help: "next climb") { state = state.next_climb(next_number) }
         if ui.is_pressed(:char('r'), help: "this climb again") {
-          state = App.new_climb(trip.number)
+          state = state.next_climb(trip.number)
         }
       } else if ui.is_pressed(:char('n'), help: "next day") {
         state = state.next_day()
