@@ -636,3 +636,57 @@ test "after starting over, the waiting screen goes by what's still aboard, and i
 
   expect seen.has("Water: none") and seen.has("no egg") and seen.has("no bread")
 }
+
+// In morning 3, three steps toward the front roll an orange to Sam.
+fn Player.feed_sam_and_start_over(edit self) {
+  @press("jjj")
+  while @state.game.outcome().eaten.is_empty() {
+    expect @state.game.ticks < 4 * ticks_per_second
+    @wait(1)
+  }
+
+  @expect_lines(["0:03", "one more to Sam"])
+  @press(" r")
+}
+
+test "in a climb, Sam's orange still counts after starting over, so one can fall" {
+  var player = Player.on(Climb.new(3))
+  player.feed_sam_and_start_over()
+  player.press("llllll")
+  player.expect_lines(["▶ Oranges", "one more to Sam"])
+
+  player.wait(5 * ticks_per_second)
+  expect player.state.game.score().dropped.count(kind => kind is :orange) == 1
+  player.expect_lines(["0:05", "▶ Oranges", "one more to Sam"])
+
+  while player.state.game.score().dropped.count(kind => kind is :orange) == 1 {
+    expect player.screen().contains("one more to Sam")
+    player.wait(1)
+  }
+
+  player.expect_lines(["0:09", "✗ Oranges"])
+}
+
+test "however often a day starts over, Oranges takes two, and the third is there the next day" {
+  var player = Player.on(Climb.new(3))
+  player.feed_sam_and_start_over()
+  player.press("  r  r ")
+  _ = player.cook_until(:fruit, order => order.is_served())
+  expect player.state.game.outcome().eaten == [Kind.orange, :orange]
+  expect player.state.game.score() == Score { served: [:fruit], dropped: [] }
+
+  player.press(" r")
+  player.play_day(Score { served: Course.all, dropped: [] })
+  player.press("n")
+  player.expect_lines(["Day 2 of 5", "7 oranges"])
+  player.press(" ")
+  player.expect_lines(["▶ Oranges", "orange to Sam's head"])
+}
+
+test "in a single morning, starting over brings Sam's orange back, and it no longer counts" {
+  var player = Player.new(3)
+  player.feed_sam_and_start_over()
+  expect player.state.game.world.items == App.new(3).game.world.items
+  player.press(" ")
+  player.expect_lines(["▶ Oranges", "orange to Sam's head"])
+}
