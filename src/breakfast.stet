@@ -12,6 +12,12 @@ pub type Breakfast {
   // There's one order for each course.
   claim @orders.size == Course.all.size and every i, order in @orders { Int(order.course) == i }
 
+  // No food is wasted. All that's been eaten counts toward its course, and a course takes no more
+  // than it needs.
+  claim every order in @orders {
+    order.steps_left() >= 0 and order.counts_all_eaten(@world.items)
+  }
+
   claim every method { camp.keeps_account(old @world.items, @world.items) }
   claim every method { @world.conditions == old @world.conditions }
 
@@ -66,6 +72,12 @@ pub fn Breakfast.new(seed: u32, dawn: Dawn = Dawn {}) -> Breakfast {
   is_kettle_full = dawn.spread.count(:water) > 0
   orders = Course.all.map(course => Order.new(course, is_kettle_full))
   Breakfast { world: Camp.new(seed, dawn), orders }
+}
+
+// This holds of any breakfast, however often it has started over.
+pub proof fn oranges_takes_just_two(game: Breakfast) {
+  claim menu.count_eaten(game.world.items, :orange) <= 2
+  claim game.score().served.has(:fruit) == (menu.count_eaten(game.world.items, :orange) == 2)
 }
 
 pub spec fn Breakfast.has_more_to_serve(self) -> Bool {

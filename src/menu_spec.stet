@@ -10,6 +10,10 @@ pub spec fn count_aboard(items: [Item], kind: Kind) -> Int {
   items.count(thing => thing.kind == kind and thing.state is :aboard(_))
 }
 
+pub spec fn count_eaten(items: [Item], kind: Kind) -> Int {
+  items.count(thing => thing.kind == kind and thing.state is :eaten)
+}
+
 // Whether the course is unfinished, and all that it still needs is aboard.
 pub spec fn Order.can_be_served(self, items: [Item]) -> Bool {
   @steps_left() > 0 and not @lacks_water and match @course {
@@ -115,6 +119,13 @@ pub spec fn Order.portions(self, kind: Kind) -> Int {
     (:fruit, :orange) | (:toast, :jam | :bread) => @steps_done
     (:fry_up, :egg) => max(@steps_done - 1, 0)
     else => 0
+  }
+}
+
+// Whether the steps that are done account for all of this course's food that has been eaten.
+pub spec fn Order.counts_all_eaten(self, items: [Item]) -> Bool {
+  every kind: Kind {
+    if @course.calls_for(kind) { count_eaten(items, kind) == @portions(kind) }
   }
 }
 
