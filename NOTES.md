@@ -16,6 +16,7 @@
 10. However often I start over, the starting places and Sam's moves are the same as the first time.
 11. A breakfast that's under way only starts over when I press `r` in a pause.
 12. Quitting prints every climb that I've finished since starting the game, once each and in order, with the score that its fifth card showed.
+13. In a climb, Oranges is served just when Sam has eaten two oranges that day, and Sam never eats a third.
 
 ## Other rules
 - Courses can be served in any order, whichever one is marked. There's no time limit.
@@ -51,7 +52,7 @@
 - Each day waits for a key, and meanwhile shows the bag, the water's weight, any frost, and why any course is off. Day 1 also says how to play, with the tip about the egg.
 - A frosty cot is blue with a white hem, or without colors has a border of `*`.
 - Starting over keeps the day, with its frost, water weight and Sam. What's aboard goes back to its place at dawn, and I start where the cot now hangs level. What's eaten or lost stays so, its place stays empty, nothing comes out of the bag, and a served course stays served.
-- Starting over starts each half-made course over, but never takes one off the menu. So if Sam has eaten one orange and only one is aboard, the first still counts.
+- Starting over empties a filled mug and cools a hot pan, and never takes a course off the menu. An orange that Sam has eaten today still counts, however many are aboard and however often I start over.
 - After starting over, the waiting screen goes by what's still aboard. Day 1 leaves out how to play if it has to say why a course is off.
 - A day can't be replayed once its breakfast is over, even from a pause just before its card. On the fifth card, `r` starts the same climb again, and `n` the one numbered five higher, with 0 after the largest.
 - The total is always out of 20 courses. Quitting prints every day up to the one on the screen, even if that one hasn't begun.

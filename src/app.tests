@@ -206,6 +206,9 @@ test "in any climb, each dawn and the score agree with a plain ledger" (number: 
     ledger.expect_dawn_of(app)
     app.play_badly(rng.below(50), edit rng)
 
+    oranges_eaten = app.game.outcome().eaten.count(kind => kind is :orange)
+    expect oranges_eaten <= 2 and app.game.score().served.has(:fruit) == (oranges_eaten == 2)
+
     ledger.aboard =
       app.game.world.items.filter(thing => thing.state is :aboard(_)).map(thing => thing.kind)
     if app.game.orders[1].is_served() { ledger.teas += 1 }

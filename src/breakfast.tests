@@ -125,8 +125,8 @@ test "a day later, there's still time to serve a course" {
   expect game.score() == Score { served: [:toast], dropped: [] }
 }
 
-test "starting over undoes an eaten orange's step, unless too few are left to do without it" {
-  (oranges, steps_done) = each((3, 0), (2, 1))
+test "starting over keeps an eaten orange's step, however many are left" {
+  oranges = each(3, 2)
   things = [(Kind.orange, -3, 0), (Kind.orange, 60, 0), (Kind.orange, 90, 0)]
   var game = game_with(things[..oranges])
   first = game.world
@@ -135,7 +135,7 @@ test "starting over undoes an eaten orange's step, unless too few are left to do
 
   game.start_over(first)
   expect game.outcome().eaten == [:orange] and game.orders[0].status(game.world) is :open
-  expect game.orders[0].steps_done == steps_done
+  expect game.orders[0].steps_done == 1
 }
 
 test "starting over empties the mug and cools the pan, whether they're half done or done" {

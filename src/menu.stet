@@ -136,13 +136,11 @@ pub fn Order.new(course: Course, is_kettle_full: Bool = true) -> Order {
   Order { course, lacks_water: course is :tea and not is_kettle_full }
 }
 
-// A served course stays served. An eaten orange doesn't come back, so it still counts if there
-// are too few left to do without it.
+// A served course stays served. An eaten orange doesn't come back, so it still counts.
 pub fn Order.start_over(edit self, world: Camp) {
   claim is_fair_restart(old self, self, world.items)
 
-  afresh = Order { course: @course, lacks_water: @lacks_water }
-  if @status(world) is :open and afresh.status(world) is :open { self = afresh }
+  if @course is not :fruit and @status(world) is :open { (@steps_done, @ticks_at_goal) = (0, 0) }
 }
 
 // Returns none once the course is served.

@@ -96,10 +96,9 @@ pub spec fn is_fair_credit(before: Order, after: Order, world: Camp) -> Bool {
 }
 
 // Starting over neither serves a course, nor takes one off the menu or puts it back. One that's on
-// the menu loses its progress, unless it's Oranges and there aren't two left.
+// the menu loses its progress, unless it's Oranges.
 pub spec fn is_fair_restart(before: Order, after: Order, items: [Item]) -> Bool {
-  is_short = before.course is :fruit and count_aboard(items, :orange) < 2
-  if is_short or not before.can_be_served(items) { return after == before }
+  if before.course is :fruit or not before.can_be_served(items) { return after == before }
 
   after == Order { ..before, steps_done: 0, ticks_at_goal: 0 } and after.can_be_served(items)
 }
