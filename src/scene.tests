@@ -1,6 +1,7 @@
 import ./camp { Direction }
 import ./cook
 import ./item { Kind }
+import ./menu { Course }
 import ./staging { after_days, day_with }
 
 fn drawn(state: App) -> Text {
@@ -153,4 +154,62 @@ test "a frosty cot looks different from the same morning's, with colors and with
   draw(edit icy, frosty)
   draw(edit dry, App.new(3))
   expect icy.runs()[0] == dry.runs()[0] and icy.runs()[12] != dry.runs()[12]
+}
+
+// Whether any pixel of the picture is the color of the kettle's stream.
+fn has_stream(state: App) -> Bool {
+  var frame = Frame.new((56, 21))
+  draw(edit frame, state)
+  tea = picture.terminal_color(0xD98A3D)
+  frame.runs().any(row => row.any(run => run.style.color == tea or run.style.background == tea))
+}
+
+fn mug_to_kettle() -> menu.Step { Course.tea.steps()[0] }
+
+fn steer_mug_for_a_tick(edit state: App) {
+  world = state.game.world
+  if state.game.ticks % cook.ticks_per_key == 0
+      and cook.steer(world, mug_to_kettle()) is some(way) {
+    state.shuffle(way)
+  }
+
+  state.tick()
+}
+
+test "on a day with no water, nothing pours into a mug that's under the kettle" {
+  var state = App.new_climb(15)
+  while state.phase is not :finished {
+    state.shuffle(:outward)
+    state.tick()
+  }
+
+  expect state.game.score().dropped.has(:water)
+  state = state.next_day()
+  for _ in 0..4 { state.shuffle(:right) }
+  for _ in 0..each(9, 18) * ticks_per_second { state.tick() }
+  expect mug_to_kettle().is_met_in(state.game.world) and not has_stream(state)
+}
+
+test "after the water has fallen, the kettle still fills that day's mug, and then stops" {
+  var state = App.new_climb(28), ticks_with_stream = 0
+  while not state.game.score().dropped.has(:water) {
+    state.shuffle(:outward)
+    state.tick()
+  }
+
+  while state.game.orders[1].steps_done == 0 {
+    expect state.game.ticks < 30 * ticks_per_second
+    if has_stream(state) { ticks_with_stream += 1 }
+    steer_mug_for_a_tick(edit state)
+  }
+
+  // The thirtieth tick under the kettle fills the mug.
+  expect ticks_with_stream == 29
+  expect mug_to_kettle().is_met_in(state.game.world) and not has_stream(state)
+
+  while not state.game.score().served.has(:tea) {
+    expect state.game.ticks < 60 * ticks_per_second and not state.game.is_over()
+    if cook.steer(state.game.world, Course.tea.steps()[1]) is some(way) { state.shuffle(way) }
+    for _ in 0..cook.ticks_per_key { state.tick() }
+  }
 }
