@@ -4,7 +4,7 @@ import ./app { App, Fall }
 import ./breakfast { Breakfast }
 import ./camp { Camp }
 import ./cot { half_length, half_width, ticks_per_second }
-import ./menu { kettle_spot, stove_spot }
+import ./menu { Course, kettle_spot, stove_spot }
 import ./partner { Move, Partner }
 import ./picture { Picture, Point }
 import ./sprites { Sprite }
@@ -136,6 +136,13 @@ fn draw_straps(edit canvas: Picture, camera: Stage) {
 }
 
 fn is_pouring(state: App) -> Bool {
+  // It's just when the rules are filling the mug.
+  spec tea = state.game.orders[Int(Course.tea)]
+  claim result
+    == (tea.can_be_served(state.game.world.items)
+      and tea.steps_done == 0
+      and tea.is_in_place(state.game.world))
+
   world = state.game.world
   state.game.orders.any(order => {
     order.next_step() is some(step) and step.goal is :kettle and step.is_met_in(world)

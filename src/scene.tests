@@ -1,7 +1,6 @@
 import ./camp { Direction }
 import ./cook
 import ./item { Kind }
-import ./menu { Course }
 import ./staging { after_days, day_with }
 
 fn drawn(state: App) -> Text {
@@ -211,5 +210,20 @@ test "after the water has fallen, the kettle still fills that day's mug, and the
     expect state.game.ticks < 60 * ticks_per_second and not state.game.is_over()
     if cook.steer(state.game.world, Course.tea.steps()[1]) is some(way) { state.shuffle(way) }
     for _ in 0..cook.ticks_per_key { state.tick() }
+  }
+}
+
+test "on any day, the picture has a stream just while the mug is filling" (number: u32) {
+  lost: List<Kind> = each([], [:water])
+  var state = App.at_dawn(after_days(number, [day_with([], lost)]))
+  state.toggle_pause()
+  for _ in 0..30 {
+    // The mug is filling if it isn't full, and the rules would give the Tea credit for it now.
+    tea = state.game.orders[1]
+    var later = copy tea, world = copy state.game.world
+    later.advance(edit world)
+    expect has_stream(state) == (tea.steps_done == 0 and later != tea)
+
+    for _ in 0..ticks_per_second / 2 { steer_mug_for_a_tick(edit state) }
   }
 }
