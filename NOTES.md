@@ -17,6 +17,7 @@
 11. A breakfast that's under way only starts over when I press `r` in a pause.
 12. Quitting prints every climb that I've finished since starting the game, once each and in order, with the score that its fifth card showed.
 13. In a climb, Oranges is served just when Sam has eaten two oranges that day, and Sam never eats a third.
+14. The kettle pours only while the mug is being filled for a Tea that's on the menu.
 
 ## Other rules
 - Courses can be served in any order, whichever one is marked. There's no time limit.
@@ -31,6 +32,7 @@
 - Items glance off climbers and each other. The player steps over items, and can't shuffle into Sam. Neither climber can fall.
 - Sam rests for 8 seconds at first, and then for 4 to 9 between moves. Sam gives two seconds of warning before each move, and can roll onto items or the player without moving them.
 - The water is 8 kg of loose ballast, and counts as dropped if it falls. That morning's Tea can still be made, since the kettle is full.
+- A pause freezes the picture, so a stream from the kettle stays in it, as a falling thing does.
 - The stove is clamped to the cot. The kettle hangs from the bolt, so its weight doesn't tilt the cot.
 - The whole cot is always in sight, so the camera pulls back on a steep tilt. Names on the cot move aside rather than hide one another.
 - A morning's opening screen shows the ▼ and the + that it speaks of, and gives the tip about parking the egg.

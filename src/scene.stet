@@ -145,7 +145,10 @@ fn is_pouring(state: App) -> Bool {
 
   world = state.game.world
   state.game.orders.any(order => {
-    order.next_step() is some(step) and step.goal is :kettle and step.is_met_in(world)
+    order.status(world) is :open
+      and order.next_step() is some(step)
+      and step.goal is :kettle
+      and step.is_met_in(world)
   })
 }
 
