@@ -78,6 +78,12 @@ pub fn Breakfast.new(seed: u32, dawn: Dawn = Dawn {}) -> Breakfast {
 pub proof fn oranges_takes_just_two(game: Breakfast) {
   claim menu.count_eaten(game.world.items, :orange) <= 2
   claim game.score().served.has(:fruit) == (menu.count_eaten(game.world.items, :orange) == 2)
+
+  prove game.orders[0].course is :fruit
+  prove menu.count_eaten(game.world.items, :orange) == game.orders[0].steps_done
+  prove game.score().served.has(:fruit)
+    == (game.score().served.count(listed => listed == Course.fruit) > 0)
+  prove game.score().served.has(:fruit) == game.orders[0].is_served()
 }
 
 pub spec fn Breakfast.has_more_to_serve(self) -> Bool {
@@ -163,7 +169,15 @@ pub fn Breakfast.tick(edit self) {
     menu.more_items_never_hurt(order, moved.items, old @world.items)
   }
 
+  prove every kind: Kind {
+    menu.count_eaten(moved.items, kind) == menu.count_eaten(old @world.items, kind)
+  }
+
   for index in 0..@orders.size {
+    invariant every order in @orders {
+      order.steps_left() >= 0 and order.counts_all_eaten(@world.items)
+    }
+
     // No two courses call for the same kind of item, so what one eats can't change another's
     // credit.
     invariant every i in 0..index { menu.is_fair_credit((old @orders)[i], @orders[i], moved) }

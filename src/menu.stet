@@ -208,6 +208,12 @@ pub fn Order.advance(edit self, edit world: Camp) {
       == count_aboard(old world.items, kind) + (old self).portions(kind)
   }
 
+  // And all that it uses up is eaten.
+  claim every kind: Kind {
+    count_eaten(world.items, kind) - @portions(kind)
+      == count_eaten(old world.items, kind) - (old self).portions(kind)
+  }
+
   // Sam eats an orange that has arrived, and not one of the others.
   claim every i, before in old world.items {
     if world.items[i] != before {
