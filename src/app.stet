@@ -41,6 +41,10 @@ pub type App {
     if @climb is none { @seed == old @seed }
   }
 
+  // No past climb is forgotten, and a single morning has none.
+  claim every pub method { @past_climbs == old @past_climbs }
+  claim if @climb is none { @past_climbs.is_empty() }
+
   // Only starting over turns the clock back, or makes the game wait for a key again.
   claim every pub method except [start_over] {
     @game.ticks >= old @game.ticks and (@phase is not :waiting or old @phase is :waiting)
@@ -103,6 +107,8 @@ pub fn App.next_day(take self) -> App {
   claim result.climb is some(tomorrow)
     and identical(result.game, Breakfast.new(tomorrow.morning(), tomorrow.dawn()))
 
+  claim result.past_climbs == @past_climbs
+
   // Today's score goes into the record, and the night neither adds a thing nor takes one away.
   claim @climb is some(before)
     and result.climb is some(after)
@@ -116,9 +122,23 @@ pub fn App.next_day(take self) -> App {
   App { ..App.at_dawn(trip.next_day(@game.outcome())), past_climbs: @past_climbs }
 }
 
+pub fn App.is_on_fifth_card(self) -> Bool { @phase is :finished and @climb?.is_last_day() == true }
+
+// Each climb that has reached its fifth card, oldest first, whether or not it's still on the
+// screen.
+pub spec fn App.finished_climbs(self) -> [PastClimb] {
+  if @is_on_fifth_card() and @climb is some(trip) {
+    @past_climbs + [PastClimb { trip, last_score: @game.score() }]
+  } else {
+    @past_climbs
+  }
+}
+
 // Leaves the fifth card for the first dawn of the climb with this number.
 pub fn App.next_climb(take self, number: u32) -> App {
-  require @phase is :finished and @climb?.is_last_day() == true
+  require @is_on_fifth_card()
+  claim result.climb == Climb.new(number) and identical(result.game, App.new_climb(number).game)
+  claim result.past_climbs == @finished_climbs()
 
   trip = @climb else panic("only a climb has a fifth card")
   finished = PastClimb { trip, last_score: @game.score() }

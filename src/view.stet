@@ -20,6 +20,13 @@ table keys_for(direction: Direction) -> [tui.Key; 2] {
 
 // This runs again after every key or timer, so change the state only inside a handler.
 pub fn show(edit state: App, has_colors: Bool) {
+  // No key loses, repeats or changes a finished climb, and only a fifth card adds one.
+  claim if (old state).is_on_fifth_card() {
+    state.finished_climbs() == (old state).finished_climbs()
+  } else {
+    state.past_climbs == old state.past_climbs
+  }
+
   header(state)
   ui.row(height: :fill, () => {
     ui.canvas((edit frame) => {
