@@ -1,7 +1,7 @@
 # Notes
 
 ## Open questions
-- Should starting over in a climb also undo what was eaten, dropped and served that day? The ticket that added it sends "the things" back to their starting places, but doesn't name rules 7 and 9, which a full undo would break. So for now only what's still aboard goes back, and the day's score stands. A full undo needs an exception to both rules.
+None.
 
 ## Rules that must always hold
 1. The cot leans toward the weight. Both climbers and every item aboard count, by weight and position, and nothing that's eaten or lost does.
@@ -27,7 +27,7 @@
 - The mug fills, and the pan heats, in a second and a half. Sliding away loses none of that, though the menu only shows the progress while the item is in place.
 - An item that's already sliding keeps going down to four fifths of its grip.
 - The hem stops an item that hits it at 20 cm a second or less, and holds one that's resting against it on any slope.
-- An item has a `!` while it's moving toward the front or either end at more than that, counting only its speed toward that side. The `!` stays in a pause, and goes once breakfast is over.
+- An item has a `!` while it's moving toward the front or either end at more than that, counting only its speed toward that side. The `!` stays in a pause, and goes once breakfast is over. Once in a while, something may fall with no `!` first.
 - Beyond a slope of 60%, items slide no faster.
 - Items glance off climbers and each other. The player steps over items, and can't shuffle into Sam. Neither climber can fall.
 - Sam rests for 8 seconds at first, and then for 4 to 9 between moves. Sam gives two seconds of warning before each move, and can roll onto items or the player without moving them.
@@ -39,6 +39,7 @@
 - At 80 by 24, the opening screen's line about `c` ends before the column of instructions begins.
 - The line that says "Paused." offers `r` and says what a `!` means, with room for Sam's warning beside it.
 - In a pause, `r` starts over, as often as I like: the cot hangs level, Sam starts from the first rest, the clock reads 0:00, and the game waits for a key. In a single morning that's a new game, just like `r` on the score card.
+- Starting over may save something that's about to fall, as often as I like.
 - Once breakfast is over, everything stands still, so the score can't change. The score card waits up to a second and a half, so that the last thing that happened can be seen.
 - Quitting prints the score of the morning that's on the screen. Ctrl-C does too, and exits with 130.
 
@@ -53,7 +54,7 @@
 - Each day Sam's rests, including the first, are another second shorter, but never under one second. On days 4 and 5 the warning lasts one second.
 - Each day waits for a key, and meanwhile shows the bag, the water's weight, any frost, and why any course is off. Day 1 also says how to play, with the tip about the egg.
 - A frosty cot is blue with a white hem, or without colors has a border of `*`.
-- Starting over keeps the day, with its frost, water weight and Sam. What's aboard goes back to its place at dawn, and I start where the cot now hangs level. What's eaten or lost stays so, its place stays empty, nothing comes out of the bag, and a served course stays served.
+- Starting over keeps the day, with its frost, water weight and Sam. What's aboard goes back to its place at dawn, and I start where the cot now hangs level. It undoes nothing that was eaten, dropped or served. The place of what's gone stays empty, and nothing comes out of the bag.
 - Starting over empties a filled mug and cools a hot pan, and never takes a course off the menu. An orange that Sam has eaten today still counts, however many are aboard and however often I start over.
 - After starting over, the waiting screen goes by what's still aboard. Day 1 leaves out how to play if it has to say why a course is off.
 - A day can't be replayed once its breakfast is over, even from a pause just before its card. On the fifth card, `r` starts the same climb again, and `n` the one numbered five higher, with 0 after the largest.
