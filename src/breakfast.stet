@@ -79,11 +79,7 @@ pub proof fn oranges_takes_just_two(game: Breakfast) {
   claim menu.count_eaten(game.world.items, :orange) <= 2
   claim game.score().served.has(:fruit) == (menu.count_eaten(game.world.items, :orange) == 2)
 
-  prove game.orders[0].course is :fruit
   prove menu.count_eaten(game.world.items, :orange) == game.orders[0].steps_done
-  prove game.score().served.has(:fruit)
-    == (game.score().served.count(listed => listed == Course.fruit) > 0)
-  prove game.score().served.has(:fruit) == game.orders[0].is_served()
 }
 
 pub spec fn Breakfast.has_more_to_serve(self) -> Bool {
