@@ -1,6 +1,7 @@
 // These tests run the real main on a fake terminal. Time is simulated, so waiting takes no time.
 import sockets { FakeSignals }
 import system { FakeEnv, FakeLog, FakeStdin, FakeStdout }
+import tasks
 import unix { FakeTerminal }
 import ./breakfast { Breakfast, Score }
 import ./camp { Direction }
@@ -144,6 +145,32 @@ test "Ctrl-C prints each finished climb, oldest first, and then the one on the s
     Day 1: Served 0 of 4: nothing. Dropped 9: orange, orange, orange, egg, mug, jam, water, bread, pan.
     Day 2: Served 0 of 4: nothing. Dropped 0: nothing.
     Total: served 0 of 20, dropped 9.
+
+    """)
+}
+
+test "--help prints the usage, and exits with 0" {
+  Env.arguments = ["--help"]
+
+  // The help ends the program without returning from main, so main gets a task of its own.
+  tasks.each_index(1, _ => { _ = main() })
+  expect tasks.Exit.quit.calls.map(call => call.args.code) == [0]
+  expect Stdout.out.contains("MORNING") and Stdout.out.contains("--climb")
+}
+
+test "two mornings are refused, with no score" {
+  Env.arguments = ["1", "2"]
+  expect main() == 2 and Stdout.out.is_empty()
+}
+
+test "--climb can come after the number" {
+  run_as_written()
+  Env.arguments = ["42", "--climb"]
+  Stdin.after(1s, "q")
+  expect main() == 0 and Stdout.out.ends_with("""
+    Climb 42
+    Day 1: Served 0 of 4: nothing. Dropped 0: nothing.
+    Total: served 0 of 20, dropped 0.
 
     """)
 }

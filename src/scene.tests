@@ -3,11 +3,13 @@ import ./cook
 import ./item { Kind }
 import ./staging { after_days, day_with }
 
-fn drawn(state: App) -> Text {
+fn picture_of(state: App) -> Frame {
   var frame = Frame.new((56, 21))
   draw(edit frame, state)
-  frame.text()
+  frame
 }
+
+fn drawn(state: App) -> Text { picture_of(state).text() }
 
 fn sketched(state: App) -> Text {
   var frame = Frame.new((56, 21))
@@ -149,16 +151,12 @@ test "a frosty cot looks different from the same morning's, with colors and with
   expect sketched(frosty).count("*") > 10 and not sketched(App.new(3)).contains("*")
   expect_every_name(sketched(frosty), frosty.game.world)
 
-  var icy = Frame.new((56, 21)), dry = Frame.new((56, 21))
-  draw(edit icy, frosty)
-  draw(edit dry, App.new(3))
+  (icy, dry) = (picture_of(frosty), picture_of(App.new(3)))
   expect icy.runs()[0] == dry.runs()[0] and icy.runs()[12] != dry.runs()[12]
 }
 
 // Whether any pixel of the picture is the color of the kettle's stream.
-fn has_stream(state: App) -> Bool {
-  var frame = Frame.new((56, 21))
-  draw(edit frame, state)
+pub fn has_stream(frame: Frame) -> Bool {
   tea = picture.terminal_color(0xD98A3D)
   frame.runs().any(row => row.any(run => run.style.color == tea or run.style.background == tea))
 }
@@ -186,7 +184,7 @@ test "on a day with no water, nothing pours into a mug that's under the kettle" 
   state = state.next_day()
   for _ in 0..4 { state.shuffle(:right) }
   for _ in 0..each(9, 18) * ticks_per_second { state.tick() }
-  expect mug_to_kettle().is_met_in(state.game.world) and not has_stream(state)
+  expect mug_to_kettle().is_met_in(state.game.world) and not has_stream(picture_of(state))
 }
 
 test "after the water has fallen, the kettle still fills that day's mug, and then stops" {
@@ -198,13 +196,13 @@ test "after the water has fallen, the kettle still fills that day's mug, and the
 
   while state.game.orders[1].steps_done == 0 {
     expect state.game.ticks < 30 * ticks_per_second
-    if has_stream(state) { ticks_with_stream += 1 }
+    if has_stream(picture_of(state)) { ticks_with_stream += 1 }
     steer_mug_for_a_tick(edit state)
   }
 
   // The thirtieth tick under the kettle fills the mug.
   expect ticks_with_stream == 29
-  expect mug_to_kettle().is_met_in(state.game.world) and not has_stream(state)
+  expect mug_to_kettle().is_met_in(state.game.world) and not has_stream(picture_of(state))
 
   while not state.game.score().served.has(:tea) {
     expect state.game.ticks < 60 * ticks_per_second and not state.game.is_over()
@@ -222,7 +220,7 @@ test "on any day, the picture has a stream just while the mug is filling" (numbe
     tea = state.game.orders[1]
     var later = copy tea, world = copy state.game.world
     later.advance(edit world)
-    expect has_stream(state) == (tea.steps_done == 0 and later != tea)
+    expect has_stream(picture_of(state)) == (tea.steps_done == 0 and later != tea)
 
     for _ in 0..ticks_per_second / 2 { steer_mug_for_a_tick(edit state) }
   }

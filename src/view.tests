@@ -3,6 +3,7 @@ import random
 import ./cook
 import ./menu { Order }
 import ./planner
+import ./scene { has_stream }
 import ./staging { after_days, day_with }
 import ./vector { zero }
 import ./item { Kind }
@@ -17,11 +18,11 @@ fn Player.on(take trip: Climb) -> Player {
   Player { state: App.at_dawn(trip), session: ui.Session.new((80, 24)) }
 }
 
-fn Player.screen(edit self, has_colors: Bool = true) -> Text {
-  @session
-    .render((edit provider) => with ui.View = edit provider { show(edit @state, has_colors) })
-    .text()
+fn Player.frame(edit self, has_colors: Bool = true) -> tui.Frame {
+  @session.render((edit provider) => with ui.View = edit provider { show(edit @state, has_colors) })
 }
+
+fn Player.screen(edit self, has_colors: Bool = true) -> Text { @frame(has_colors).text() }
 
 fn Player.press(edit self, keys: Str) {
   @session.send_keys(keys)
@@ -689,4 +690,139 @@ test "in a single morning, starting over brings Sam's orange back, and it no lon
   expect player.state.game.world.items == App.new(3).game.world.items
   player.press(" ")
   player.expect_lines(["▶ Oranges", "orange to Sam's head"])
+}
+
+test "Tab on the opening screen marks the next course, and doesn't start the clock" {
+  var player = Player.new(42)
+  expect marks_in_picture(player.screen()) == 3
+  player.press("\t")
+  expect marks_in_picture(player.screen()) == 1
+
+  player.wait(ticks_per_second)
+  player.expect_lines(["0:00", "wake up"])
+  player.press(" ")
+  player.expect_lines(["▶ Tea"])
+}
+
+// The instructions have a ▼ too, so this only counts those in the picture's 56 columns.
+fn marks_in_picture(screen: Str) -> Int {
+  screen.lines().sum(row => row.char_list().first_items(56).count(char => char == '▼'))
+}
+
+test "the morning after the largest is 0, and c there starts climb 0 with no earlier score" {
+  var player = Player.new(4294967295)
+  player.wreck_breakfast()
+  player.press("nc")
+  player.expect_lines(["Climb 0, Day 1 of 5"])
+
+  player.press("q")
+  expect player.session.has_quit() and player.state.report() == """
+    Climb 0
+    Day 1: Served 0 of 4: nothing. Dropped 0: nothing.
+    Total: served 0 of 20, dropped 0.
+    """
+}
+
+// In climb 56, eight steps toward the front throw off an egg, an orange and then the jam.
+fn after_losing_the_jam() -> Player {
+  var player = Player.on(Climb.new(56))
+  player.press("\x1b[B".repeat(8))
+  while not player.screen().contains("The jam is about to be spread very thin.") {
+    expect player.state.game.ticks < 20 * ticks_per_second
+    player.wait(1)
+  }
+
+  player.press(" r")
+  player
+}
+
+test "day 1 says why a course is off in place of how to play, with a colon if there's room" {
+  var player = after_losing_the_jam()
+  rows = player.screen(has_colors: each(true, false)).lines()
+  for (heading, reason) in [
+    ("✗ Bread and jam is off", "no jam"),
+    ("✗ Fried egg is off:", "no egg"),
+  ] {
+    expect rows.find_where(row => row.ends_with(heading)) is some(index)
+      and rows[index + 1].ends_with(reason)
+  }
+
+  for words in ["gone for good", "Shuffle to tilt", "park", "…"] {
+    expect not rows.any(row => row.contains(words))
+  }
+}
+
+test "Tab skips the courses that are off the menu" {
+  var player = after_losing_the_jam()
+  for (key, marked) in [(" ", "▶ Oranges"), ("\t", "▶ Tea"), ("\t", "▶ Oranges")] {
+    player.press(key)
+    player.expect_lines([marked])
+  }
+
+  player.press("q")
+  expect player.session.has_quit() and player.state.report() == """
+    Climb 56
+    Day 1: Served 0 of 4: nothing. Dropped 3: orange, egg, jam.
+    Total: served 0 of 20, dropped 3.
+    """
+}
+
+test "the kettle's stream stays in a pause, and goes on starting over" {
+  var player = Player.new(16)
+  player.press("\x1b[C".repeat(4))
+  while not player.screen().contains("keep mug there") {
+    expect player.state.game.ticks < 10 * ticks_per_second
+    player.wait(1)
+  }
+
+  player.expect_lines(["0:09"])
+  player.press(" ")
+  expect has_stream(player.frame())
+  player.wait(2 * ticks_per_second)
+  expect has_stream(player.frame())
+  player.press("r")
+  expect not has_stream(player.frame())
+}
+
+test "a frosty day with no water has no stream, before waking or after" {
+  var player = Player.on(Climb.new(15))
+  for _ in 0..2 {
+    while player.state.phase is not :finished {
+      expect player.state.game.ticks < 120 * ticks_per_second
+      player.press("\x1b[B")
+      player.state.tick()
+    }
+
+    player.press("n")
+  }
+
+  player.expect_lines(["Day 3 of 5", "Frost", "Water: none"])
+  expect not has_stream(player.frame())
+  player.press(" ")
+  for _ in 0..3 * ticks_per_second {
+    player.wait(1)
+    expect not has_stream(player.frame())
+  }
+}
+
+test "a climb that's finished twice is printed twice, each with its own card's total" {
+  var player = Player.on(Climb.new(15)), cards = List<Text>()
+  for (first_keys, last_key) in [("", "r"), ("jjjjjjjj", "q")] {
+    player.press(first_keys)
+    for day in 1..=5 {
+      player.wreck_breakfast()
+      if day < 5 { player.press("n") }
+    }
+
+    cards.push(player.screen())
+    player.press(last_key)
+  }
+
+  reports = player.state.report().split_text("\n\n").map(text => Text(text))
+  expect player.session.has_quit() and reports.size == 2 and reports[0] != reports[1]
+  for index, text in reports {
+    lines = text.lines()
+    expect lines.size == 7 and lines[0] == "Climb 15"
+    expect lines[6].starts_with("Total: ") and cards[index].contains(lines[6])
+  }
 }
