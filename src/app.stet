@@ -5,14 +5,16 @@ import ./climb { Climb }
 import ./cot { ticks_per_second }
 import ./item { Kind, Motion }
 import ./menu { Step }
+import ./news { News, news_ticks }
 import ./shape { Shape }
 
-const news_ticks = 4 * ticks_per_second
+// How long a falling thing stays in sight.
 const fall_ticks = 3 * ticks_per_second / 2
 
-pub type Phase = waiting | playing | paused | finished
+// How long the score card waits after the last news, so that the player can see what happened.
+const card_delay_ticks = 3 * ticks_per_second / 2
 
-pub data News { text: Text, is_good: Bool, age: Size = 0 }
+pub type Phase = waiting | playing | paused | finished
 
 // An item that's already lost, but is still in sight. `motion` is from its last tick aboard.
 pub data Fall { kind: Kind, motion: Motion, age: Size = 0 }
@@ -261,7 +263,7 @@ pub fn App.tick(edit self) {
 
   for edit fall in @falls { fall.age += 1 }
   @falls.retain(fall => fall.age < fall_ticks)
-  if edit @news is some(news) { news.age += 1 }
+  if edit @news is some(latest) { latest.age += 1 }
   if @news?.age == news_ticks { @news = none }
 
   before = @game
@@ -270,8 +272,7 @@ pub fn App.tick(edit self) {
   @announce_falls(before)
   if @selected_step() is none { @select_next() }
 
-  // The score waits until the player has seen the last thing that happened.
-  is_news_fresh = @news is some(news) and news.age < fall_ticks
+  is_news_fresh = @news is some(latest) and latest.age < card_delay_ticks
   if @game.is_over() and not is_news_fresh { @phase = :finished }
 }
 
@@ -281,8 +282,7 @@ fn App.announce_steps(edit self, before: Breakfast) {
   for index, earlier in before.orders {
     order = @game.orders[index]
     if order.steps_done > earlier.steps_done and earlier.next_step() is some(step) {
-      heading = if order.is_served() { "{order.course.title} served! " } else { "" }
-      @news = News { text: "{heading}{step.outcome}", is_good: true }
+      @news = News.of_step(step, order)
     }
   }
 }
@@ -293,29 +293,9 @@ fn App.announce_falls(edit self, before: Breakfast) {
   for index, earlier in before.world.items {
     if earlier.state is :aboard(motion) and @game.world.items[index].state is :lost {
       @falls.push(Fall { kind: earlier.kind, motion })
-      @news = News { text: @farewell(earlier.kind), is_good: false }
+      @news = News.of_fall(earlier.kind, @game.world.conditions, @has_spare_mug())
     }
   }
 }
 
-fn App.farewell(self, kind: Kind) -> Text {
-  conditions = @game.world.conditions
-  has_spare = @climb is some(trip) and trip.bag.count(kind) > 0
-  match kind {
-    :mug if has_spare => "There goes a mug. The spare stays in the bag today."
-    :water if conditions.water_grams != kind.grams => {
-      "{conditions.water_kilos()} kilos of water leave, and the cot swings back."
-    }
-    else => usual_farewell(kind)
-  }
-}
-
-table usual_farewell(kind: Kind) -> Str {
-  :orange => "An orange sets off for the valley."
-  :egg    => "The egg is going to be scrambled."
-  :mug    => "There goes the only mug."
-  :jam    => "The jam is about to be spread very thin."
-  :water  => "Eight kilos of water leave, and the cot swings back."
-  :bread  => "The ravens thank you for the bread."
-  :pan    => "The pan rings off every ledge on the way down."
-}
+fn App.has_spare_mug(self) -> Bool { @climb is some(trip) and trip.bag.count(:mug) > 0 }

@@ -30,20 +30,6 @@ test "the selection goes round the courses" {
   }
 }
 
-test "each drop is announced and seen to fall, once" {
-  var app = App.new(u32(each(0..4))), seen = List<Kind>()
-  for _ in 0..15 * ticks_per_second {
-    app.shuffle(:right)
-    app.tick()
-    fresh = app.falls.filter(fall => fall.age == 0).map(fall => fall.kind)
-    if fresh.last() is some(kind) { expect app.news?.text == usual_farewell(kind) }
-    seen.append(fresh)
-  }
-
-  expect seen.size > 0 and seen.sorted_by(kind => Int(kind)) == app.game.score().dropped
-  expect app.falls.is_empty()
-}
-
 test "the selection stays on an open course, and the score follows the last one" {
   var app = App.new(3)
   app.toggle_pause()
@@ -53,8 +39,8 @@ test "the selection stays on an open course, and the score follows the last one"
     app.wait(cook.ticks_per_key)
   }
 
-  expect app.phase is :playing and app.news is some(news) and news.text.contains("served!")
-  app.wait(fall_ticks)
+  expect app.phase is :playing and app.news is some(latest) and latest.text.contains("served!")
+  app.wait(card_delay_ticks)
   expect app.phase is :finished
 }
 
@@ -113,14 +99,6 @@ test "with one orange out, Tea is selected, and Sam doesn't eat the orange" {
 
   app.wait(ticks_per_second)
   expect app.game.outcome().eaten.is_empty() and app.game.orders[0].steps_done == 0
-}
-
-test "the news of a fall knows about the spare mug and the water's weight" {
-  first = App.new_climb(42)
-  later = App.at_dawn(after_days(42, [day_with([:tea], [:mug])]))
-  expect first.farewell(:mug).contains("spare") and later.farewell(:mug).contains("only mug")
-  expect first.farewell(:water).starts_with("Eight kilos")
-  expect later.farewell(:water).starts_with("6.5 kilos")
 }
 
 // The bag as NOTES.md tells it, with one entry for each thing.
