@@ -163,17 +163,6 @@ pub proof fn first_day_is_a_morning(number: u32) {
   claim identical(App.new_climb(number).game, App.new(number).game)
 }
 
-// What's printed when the player quits.
-pub fn App.report(self) -> Text {
-  score = @game.score()
-  if @climb is some(trip) {
-    reports = @past_climbs.map(past => past.trip.report(past.last_score)) + [trip.report(score)]
-    return reports.join("\n\n")
-  }
-
-  "Morning {@seed}\n{score.served_line()}\n{score.dropped_line()}"
-}
-
 // A move also starts or resumes the game.
 pub fn App.shuffle(edit self, direction: Direction) {
   if @phase is :finished { return }

@@ -116,12 +116,3 @@ pub fn Climb.total(self, today: Score) -> Total {
 pub fn Total.line(self) -> Text {
   "Total: served {@served} of {course_count}, dropped {@dropped}."
 }
-
-pub fn Climb.report(self, today: Score) -> Text {
-  var text = "Climb {@number}\n"
-  for index, score in @scores(today) {
-    text.add("Day {index + 1}: {score.served_line()}. {score.dropped_line()}.\n")
-  }
-
-  text + @total(today).line()
-}

@@ -3,6 +3,7 @@ import ./camp { Camp }
 import ./staging { after_days, day_with }
 import ./cot { percent, ticks_per_second }
 import ./item { Item }
+import ./report
 import ./vector { Vector, zero }
 
 // In the order orange, egg, mug, jam, water, bread, pan.
@@ -30,7 +31,7 @@ test "the cot is topped up from the bag, and the score lists both days" {
   trip = after_days(42, [day_with([:fruit, :tea, :toast], [:orange, :egg])])
   expect trip.spread == full_spread and trip.dawn().conditions.water_grams == 6500
   expect counts(trip.bag) == [6, 3, 1, 3, 0, 3, 0]
-  expect trip.report(trip.breakfast().score()) == """
+  expect report.of_climb(trip, trip.breakfast().score()) == """
     Climb 42
     Day 1: Served 3 of 4: Oranges, Tea, Bread and jam. Dropped 2: orange, egg.
     Day 2: Served 0 of 4: nothing. Dropped 0: nothing.
@@ -51,7 +52,7 @@ test "once the water has fallen, Tea is off on every later day, and only one day
   var trip = after_days(42, [day_with([:tea], [:water])])
   for day in 2..=5 {
     expect counts(trip.spread) == [3, 1, 1, 1, 0, 1, 1] and trip.courses_off() == [Course.tea]
-    expect trip.report(trip.breakfast().score()).count("water") == 1
+    expect report.of_climb(trip, trip.breakfast().score()).count("water") == 1
     if day < 5 { trip = trip.next_day(day_with([:fruit, :toast, :fry_up])) }
   }
 }

@@ -7,6 +7,7 @@ import screen_io { ScreenIo }
 import terminal
 import extra/term_ui as ui
 import ./app { App }
+import ./report
 import ./view
 
 // Make breakfast on a hanging cot, by tilting it with your own weight.
@@ -45,7 +46,7 @@ fn main() -> u8 {
     return io.report(1, "breakfast: can't use the terminal: {e}")
   }
 
-  Console.print(app.report())
+  Console.print(report.on_quitting(app))
 
   match ending {
     :quit => 0

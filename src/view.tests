@@ -3,6 +3,7 @@ import random
 import ./cook
 import ./menu { Order }
 import ./planner
+import ./report
 import ./scene { has_stream }
 import ./staging { after_days, day_with }
 import ./vector { zero }
@@ -23,6 +24,9 @@ fn Player.frame(edit self, has_colors: Bool = true) -> tui.Frame {
 }
 
 fn Player.screen(edit self, has_colors: Bool = true) -> Text { @frame(has_colors).text() }
+
+// What quitting now would print.
+fn Player.printout(self) -> Text { report.on_quitting(@state) }
 
 fn Player.press(edit self, keys: Str) {
   @session.send_keys(keys)
@@ -432,10 +436,10 @@ test "after Space and r on the fifth card, quitting still prints the climb that 
     Day 5: Served 4 of 4: Oranges, Tea, Bread and jam, Fried egg. Dropped 0: nothing.
     Total: served 20 of 20, dropped 0.
     """
-  expect player.state.report() == finished
+  expect player.printout() == finished
 
   player.press(" rq")
-  expect player.session.has_quit() and player.state.report() == """
+  expect player.session.has_quit() and player.printout() == """
     {finished}
 
     Climb 42
@@ -467,11 +471,11 @@ test "whatever is pressed, quitting prints each finished climb once and in order
     is_on_fifth_card = screen.contains("the climb is over")
     if is_on_fifth_card and not was_on_fifth_card {
       expect screen.contains(trip.total(score).line())
-      finished.push(trip.report(score))
+      finished.push(report.of_climb(trip, score))
     }
 
-    unfinished: List<Text> = if is_on_fifth_card { [] } else { [trip.report(score)] }
-    expect player.state.report() == (finished + unfinished).join("\n\n")
+    unfinished: List<Text> = if is_on_fifth_card { [] } else { [report.of_climb(trip, score)] }
+    expect player.printout() == (finished + unfinished).join("\n\n")
     was_on_fifth_card = is_on_fifth_card
   }
 }
@@ -552,7 +556,7 @@ test "in a single morning, r in a pause brings back what was dropped, as on the 
   player.press("l".repeat(20) + "j".repeat(20))
   while player.state.falls.is_empty() or player.state.game.is_over() != is_over { player.wait(1) }
   player.press(" r")
-  expect player.screen() == fresh.screen() and player.state.report() == fresh.state.report()
+  expect player.screen() == fresh.screen() and player.printout() == fresh.printout()
   expect player.state.falls.is_empty() and player.state.news is none
 }
 
@@ -567,7 +571,7 @@ test "r in a pause starts the same day of a climb over, and the earlier days' sc
   expect player.screen() == dawn
   player.expect_lines(["Day 3 of 5", "wake up", "0:00", "Frost", "Water: 5 kg"])
   player.expect_lines(["5 oranges", "2 eggs", "2 jams", "2 breads", "1 mug"])
-  expect player.state.report() == """
+  expect player.printout() == """
     Climb 42
     Day 1: Served 4 of 4: Oranges, Tea, Bread and jam, Fried egg. Dropped 0: nothing.
     Day 2: Served 4 of 4: Oranges, Tea, Bread and jam, Fried egg. Dropped 0: nothing.
@@ -586,7 +590,7 @@ test "in a climb, what was served and dropped before starting over is still in t
 
   player.press(" r")
   player.expect_lines(["wake up", "Served 2 of 4   Dropped 1   0:00", "9 oranges", "Water: 8 kg"])
-  expect player.state.report().contains("Day 1: Served 2 of 4: Oranges, Tea. Dropped 1: orange.")
+  expect player.printout().contains("Day 1: Served 2 of 4: Oranges, Tea. Dropped 1: orange.")
   player.press(" ")
   player.expect_lines(["✓ Oranges", "✓ Tea", "▶ Bread and jam", "orange eaten, lost"])
 }
@@ -716,7 +720,7 @@ test "the morning after the largest is 0, and c there starts climb 0 with no ear
   player.expect_lines(["Climb 0, Day 1 of 5"])
 
   player.press("q")
-  expect player.session.has_quit() and player.state.report() == """
+  expect player.session.has_quit() and player.printout() == """
     Climb 0
     Day 1: Served 0 of 4: nothing. Dropped 0: nothing.
     Total: served 0 of 20, dropped 0.
@@ -760,7 +764,7 @@ test "Tab skips the courses that are off the menu" {
   }
 
   player.press("q")
-  expect player.session.has_quit() and player.state.report() == """
+  expect player.session.has_quit() and player.printout() == """
     Climb 56
     Day 1: Served 0 of 4: nothing. Dropped 3: orange, egg, jam.
     Total: served 0 of 20, dropped 3.
@@ -818,7 +822,7 @@ test "a climb that's finished twice is printed twice, each with its own card's t
     player.press(last_key)
   }
 
-  reports = player.state.report().split_text("\n\n").map(text => Text(text))
+  reports = player.printout().split_text("\n\n").map(text => Text(text))
   expect player.session.has_quit() and reports.size == 2 and reports[0] != reports[1]
   for index, text in reports {
     lines = text.lines()
