@@ -7,13 +7,13 @@ test "each drop is announced and seen to fall, once" {
   for _ in 0..15 * ticks_per_second {
     app.shuffle(:right)
     app.tick()
-    fresh = app.falls.filter(fall => fall.age == 0).map(fall => fall.kind)
-    if fresh.last() is some(kind) { expect app.news?.text == usual_farewell(kind) }
+    fresh = app.play.falls.filter(fall => fall.age == 0).map(fall => fall.kind)
+    if fresh.last() is some(kind) { expect app.play.news?.text == usual_farewell(kind) }
     seen.append(fresh)
   }
 
-  expect seen.size > 0 and seen.sorted_by(kind => Int(kind)) == app.game.score().dropped
-  expect app.falls.is_empty()
+  expect seen.size > 0 and seen.sorted_by(kind => Int(kind)) == app.play.game.score().dropped
+  expect app.play.falls.is_empty()
 }
 
 // Returns all the news from a lunge to the right. In climb 4, that drops the mug and the water.
@@ -22,7 +22,7 @@ fn news_of_a_lunge(take trip: Climb) -> List<Text> {
   for _ in 0..15 * ticks_per_second {
     app.shuffle(:right)
     app.tick()
-    if app.news is some(latest) { texts.push_unique(latest.text) }
+    if app.play.news is some(latest) { texts.push_unique(latest.text) }
   }
 
   texts

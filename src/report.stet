@@ -4,7 +4,7 @@ import ./breakfast { Score }
 import ./climb { Climb }
 
 pub fn on_quitting(state: App) -> Text {
-  score = state.game.score()
+  score = state.play.game.score()
   trip = state.climb else return of_morning(state.seed, score)
   reports = state.past_climbs.map(past => of_climb(past.trip, past.last_score))
   (reports + [of_climb(trip, score)]).join("\n\n")

@@ -1,12 +1,12 @@
 // The picture of the camp: the rigging, the climbers and the items, drawn over the stage.
 import extra/tui { Frame, Style }
-import ./app { App, Fall }
 import ./breakfast { Breakfast }
 import ./camp { Camp }
 import ./cot { half_length, half_width, ticks_per_second }
 import ./menu { Course, kettle_spot, stove_spot }
 import ./partner { Move, Partner }
 import ./picture { Picture, Point }
+import ./play { Fall, Play }
 import ./sprites { Sprite }
 import ./stage { Stage }
 import ./tags { Tag }
@@ -23,7 +23,7 @@ fn Figure.caption(self) -> Text {
   if @is_in_danger { "{@name}!" } else { @name }
 }
 
-pub fn draw(edit frame: Frame, state: App) {
+pub fn draw(edit frame: Frame, state: Play) {
   if frame.columns == 0 or frame.rows == 0 { return }
 
   world = state.game.world
@@ -57,7 +57,7 @@ pub fn draw(edit frame: Frame, state: App) {
 }
 
 // The pixels are unreadable with fewer than 256 colors, so this shows each thing as its name.
-pub fn sketch(edit frame: Frame, state: App) {
+pub fn sketch(edit frame: Frame, state: Play) {
   if frame.columns == 0 or frame.rows == 0 { return }
 
   world = state.game.world
@@ -135,7 +135,7 @@ fn draw_straps(edit canvas: Picture, camera: Stage) {
   stamp(edit canvas, sprites.anchor, anchor, camera.zoom)
 }
 
-fn is_pouring(state: App) -> Bool {
+fn is_pouring(state: Play) -> Bool {
   // It's just when the rules are filling the mug.
   spec tea = state.game.orders[Int(Course.tea)]
   claim result
@@ -195,7 +195,7 @@ fn sam_cues(camera: Stage, world: Camp) -> List<Tag> {
 }
 
 // The player starts on the level mark, and would hide it just when the instructions speak of it.
-fn level_cues(camera: Stage, state: App) -> List<Tag> {
+fn level_cues(camera: Stage, state: Play) -> List<Tag> {
   if state.phase is not :waiting { return [] }
   [Tag { text: "+", center: camera.project(state.game.world.level_spot()), color: 0x9AA2AE }]
 }
@@ -207,7 +207,7 @@ fn danger_cues(camera: Stage, game: Breakfast) -> List<Tag> {
 }
 
 // Points at each item that's wanted.
-fn item_cues(camera: Stage, state: App) -> List<Tag> {
+fn item_cues(camera: Stage, state: Play) -> List<Tag> {
   step = state.selected_step() else return []
   state.game.world.items.filter(thing => thing.kind == step.kind).filter_map(thing => {
     Tag { text: "▼", center: camera.project(try thing.position(), 3.2), color: 0xC8F59A }

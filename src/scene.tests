@@ -1,3 +1,4 @@
+import ./app { App }
 import ./camp { Direction }
 import ./cook
 import ./item { Kind }
@@ -5,7 +6,7 @@ import ./staging { after_days, day_with }
 
 fn picture_of(state: App) -> Frame {
   var frame = Frame.new((56, 21))
-  draw(edit frame, state)
+  draw(edit frame, state.play)
   frame
 }
 
@@ -13,7 +14,7 @@ fn drawn(state: App) -> Text { picture_of(state).text() }
 
 fn sketched(state: App) -> Text {
   var frame = Frame.new((56, 21))
-  sketch(edit frame, state)
+  sketch(edit frame, state.play)
   frame.text()
 }
 
@@ -41,7 +42,7 @@ test "an arrow on Sam shows the move that's coming" {
   var state = App.new(1)
   state.toggle_pause()
   for _ in 0..9 * ticks_per_second { state.tick() }
-  expect state.game.world.partner.plan() is some(plan)
+  expect state.play.game.world.partner.plan() is some(plan)
     and drawn(state).contains(move_cue(plan.move))
 }
 
@@ -57,7 +58,7 @@ test "the steepest tilts can be drawn, with things falling" {
     _ = drawn(state)
   }
 
-  expect state.game.score().dropped.size > 0
+  expect state.play.game.score().dropped.size > 0
 }
 
 test "without colors, everything is shown by its name" (seed: u32) {
@@ -73,14 +74,14 @@ test "the player is still in sight in the lowest corner" {
   }
 
   for _ in 0..2 * ticks_per_second { state.tick() }
-  expect state.phase is :playing and sketched(state).contains("you")
+  expect state.play.phase is :playing and sketched(state).contains("you")
 }
 
 test "an orange that's beside the stove doesn't hide it, and a warning doesn't hide Sam" {
   var state = App.new(0)
   state.toggle_pause()
   for _ in 0..8 * ticks_per_second / cook.ticks_per_key {
-    if cook.choose_direction(state.game) is some(direction) { state.shuffle(direction) }
+    if cook.choose_direction(state.play.game) is some(direction) { state.shuffle(direction) }
     for _ in 0..cook.ticks_per_key { state.tick() }
   }
 
@@ -106,9 +107,9 @@ test "in any play, everything is named in a pause, and without colors all the ti
     // Short moves gather the items along the edges, and don't throw many off.
     for _ in 0..5 { state.shuffle(direction) }
     for _ in 0..3 * ticks_per_second { state.tick() }
-    expect_every_name(sketched(state), state.game.world)
+    expect_every_name(sketched(state), state.play.game.world)
     state.toggle_pause()
-    if state.phase is :paused { expect_every_name(drawn(state), state.game.world) }
+    if state.play.phase is :paused { expect_every_name(drawn(state), state.play.game.world) }
   }
 }
 
@@ -121,8 +122,8 @@ test "each item that's too fast has a !, in play and in a pause, with colors and
       state.tick()
     }
 
-    if state.game.is_over() { break }
-    too_fast = state.game.world.items.filter(thing => thing.is_too_fast())
+    if state.play.game.is_over() { break }
+    too_fast = state.play.game.world.items.filter(thing => thing.is_too_fast())
     most_marked = max(most_marked, too_fast.size)
     expect drawn(state).count("!") == too_fast.size
     state.toggle_pause()
@@ -141,15 +142,15 @@ test "nothing has a ! once breakfast is over, since it all stands still" {
     for _ in 0..20 { state.shuffle(direction) }
   }
 
-  while not state.game.is_over() { state.tick() }
-  expect state.game.world.items.any(thing => thing.is_too_fast())
+  while not state.play.game.is_over() { state.tick() }
+  expect state.play.game.world.items.any(thing => thing.is_too_fast())
   expect not drawn(state).contains("!") and not sketched(state).contains("!")
 }
 
 test "a frosty cot looks different from the same morning's, with colors and without" {
   frosty = App.at_dawn(after_days(1, [day_with([]), day_with([])]))
   expect sketched(frosty).count("*") > 10 and not sketched(App.new(3)).contains("*")
-  expect_every_name(sketched(frosty), frosty.game.world)
+  expect_every_name(sketched(frosty), frosty.play.game.world)
 
   (icy, dry) = (picture_of(frosty), picture_of(App.new(3)))
   expect icy.runs()[0] == dry.runs()[0] and icy.runs()[12] != dry.runs()[12]
@@ -164,8 +165,8 @@ pub fn has_stream(frame: Frame) -> Bool {
 fn mug_to_kettle() -> menu.Step { Course.tea.steps()[0] }
 
 fn steer_mug_for_a_tick(edit state: App) {
-  world = state.game.world
-  if state.game.ticks % cook.ticks_per_key == 0
+  world = state.play.game.world
+  if state.play.game.ticks % cook.ticks_per_key == 0
       and cook.steer(world, mug_to_kettle()) is some(way) {
     state.shuffle(way)
   }
@@ -175,38 +176,38 @@ fn steer_mug_for_a_tick(edit state: App) {
 
 test "on a day with no water, nothing pours into a mug that's under the kettle" {
   var state = App.new_climb(15)
-  while state.phase is not :finished {
+  while state.play.phase is not :finished {
     state.shuffle(:outward)
     state.tick()
   }
 
-  expect state.game.score().dropped.has(:water)
+  expect state.play.game.score().dropped.has(:water)
   state = state.next_day()
   for _ in 0..4 { state.shuffle(:right) }
   for _ in 0..each(9, 18) * ticks_per_second { state.tick() }
-  expect mug_to_kettle().is_met_in(state.game.world) and not has_stream(picture_of(state))
+  expect mug_to_kettle().is_met_in(state.play.game.world) and not has_stream(picture_of(state))
 }
 
 test "after the water has fallen, the kettle still fills that day's mug, and then stops" {
   var state = App.new_climb(28), ticks_with_stream = 0
-  while not state.game.score().dropped.has(:water) {
+  while not state.play.game.score().dropped.has(:water) {
     state.shuffle(:outward)
     state.tick()
   }
 
-  while state.game.orders[1].steps_done == 0 {
-    expect state.game.ticks < 30 * ticks_per_second
+  while state.play.game.orders[1].steps_done == 0 {
+    expect state.play.game.ticks < 30 * ticks_per_second
     if has_stream(picture_of(state)) { ticks_with_stream += 1 }
     steer_mug_for_a_tick(edit state)
   }
 
   // The thirtieth tick under the kettle fills the mug.
   expect ticks_with_stream == 29
-  expect mug_to_kettle().is_met_in(state.game.world) and not has_stream(picture_of(state))
+  expect mug_to_kettle().is_met_in(state.play.game.world) and not has_stream(picture_of(state))
 
-  while not state.game.score().served.has(:tea) {
-    expect state.game.ticks < 60 * ticks_per_second and not state.game.is_over()
-    if cook.steer(state.game.world, Course.tea.steps()[1]) is some(way) { state.shuffle(way) }
+  while not state.play.game.score().served.has(:tea) {
+    expect state.play.game.ticks < 60 * ticks_per_second and not state.play.game.is_over()
+    if cook.steer(state.play.game.world, Course.tea.steps()[1]) is some(way) { state.shuffle(way) }
     for _ in 0..cook.ticks_per_key { state.tick() }
   }
 }
@@ -217,8 +218,8 @@ test "on any day, the picture has a stream just while the mug is filling" (numbe
   state.toggle_pause()
   for _ in 0..30 {
     // The mug is filling if it isn't full, and the rules would give the Tea credit for it now.
-    tea = state.game.orders[1]
-    var later = copy tea, world = copy state.game.world
+    tea = state.play.game.orders[1]
+    var later = copy tea, world = copy state.play.game.world
     later.advance(edit world)
     expect has_stream(picture_of(state)) == (tea.steps_done == 0 and later != tea)
 

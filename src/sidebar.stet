@@ -39,9 +39,9 @@ pub fn instructions(has_colors: Bool) -> List<Text> {
 
 pub fn show(state: App, has_colors: Bool) {
   ui.column(width: :fixed(width), gap: 1, padding: (1, 0), () => {
-    if state.phase is not :waiting {
+    if state.play.phase is not :waiting {
       ui.column(() => course_list(state))
-      ui.column(() => gauges(state.game.world))
+      ui.column(() => gauges(state.play.game.world))
     } else if state.climb is some(trip) {
       briefing(state, trip, has_colors)
     } else {
@@ -51,7 +51,7 @@ pub fn show(state: App, has_colors: Bool) {
 }
 
 fn briefing(state: App, trip: Climb, has_colors: Bool) {
-  world = state.game.world
+  world = state.play.game.world
   ui.column(() => bag_list(trip.bag))
   has_water = count_left(world, :water) > 0
   ui.label(if has_water { "Water: {world.conditions.water_kilos()} kg" } else { "Water: none" })
@@ -60,7 +60,7 @@ fn briefing(state: App, trip: Climb, has_colors: Bool) {
   }
 
   // This is for a player who started with --climb. It only fits while nothing is off.
-  spoiled = state.game.orders.filter(order => order.status(world) is :spoiled)
+  spoiled = state.play.game.orders.filter(order => order.status(world) is :spoiled)
   if trip.day() == 1 and spoiled.is_empty() {
     ui.text("What falls off the cot is gone for good.")
     ui.text(aim(has_colors))
@@ -98,14 +98,15 @@ fn shortage(kind: Kind, aboard: Size) -> Text {
 }
 
 fn course_list(state: App) {
-  world = state.game.world
+  world = state.play.game.world
   ui.separator()
-  for index, order in state.game.orders {
+  for index, order in state.play.game.orders {
     title = order.course.title
     match order.status(world) {
       :served => course_entry("✓ {title}", "served", Style { color: :green })
       :spoiled => course_entry("✗ {title}", "off the menu", Style { color: :red })
-      :open if index == state.selected => course_entry("▶ {title}", progress(order, world), bold)
+      :open if index == state.play.selected =>
+        course_entry("▶ {title}", progress(order, world), bold)
       :open => course_entry("  {title}", progress(order, world), dim)
     }
   }

@@ -30,7 +30,11 @@ pub fn show(edit state: App, has_colors: Bool) {
   header(state)
   ui.row(height: :fill, () => {
     ui.canvas((edit frame) => {
-      if has_colors { scene.draw(edit frame, state) } else { scene.sketch(edit frame, state) }
+      if has_colors {
+        scene.draw(edit frame, state.play)
+      } else {
+        scene.sketch(edit frame, state.play)
+      }
     })
 
     sidebar.show(state, has_colors)
@@ -41,7 +45,7 @@ pub fn show(edit state: App, has_colors: Bool) {
     dim: true,
   })
 
-  if state.phase is not :finished {
+  if state.play.phase is not :finished {
     handle_input(edit state)
   } else if state.climb is some(trip) {
     day_card(edit state, trip)
@@ -50,7 +54,7 @@ pub fn show(edit state: App, has_colors: Bool) {
   }
 }
 
-fn offers_climb(state: App) -> Bool { state.phase is :waiting and state.climb is none }
+fn offers_climb(state: App) -> Bool { state.play.phase is :waiting and state.climb is none }
 
 fn handle_input(edit state: App) {
   for direction in Direction.all {
@@ -64,17 +68,18 @@ fn handle_input(edit state: App) {
   if offers_climb(state) and ui.is_pressed(:char('c')) { state = App.new_climb(state.seed) }
   if ui.is_pressed(:tab) { state.select_next() }
   if ui.is_pressed(:char('q')) { ui.quit() }
-  if state.phase is :playing and ui.every("tick", 1s / ticks_per_second) { state.tick() }
+  if state.play.phase is :playing and ui.every("tick", 1s / ticks_per_second) { state.tick() }
 }
 
 fn header(state: App) {
-  score = state.game.score()
-  tally = "Served {score.served.size} of {state.game.orders.size}   Dropped {score.dropped.size}"
+  score = state.play.game.score()
+  tally =
+    "Served {score.served.size} of {state.play.game.orders.size}   Dropped {score.dropped.size}"
   title = if state.climb is some(trip) { day_title(trip) } else { "Breakfast on the Cliff" }
   ui.row(() => {
     ui.label(" {title}", style: Style { bold: true })
     ui.spacer()
-    ui.label("{tally}   {stopwatch(state.game.ticks)} ")
+    ui.label("{tally}   {stopwatch(state.play.game.ticks)} ")
   })
 }
 
@@ -99,17 +104,17 @@ fn news_line(state: App) {
       ui.label(" Press an arrow key to wake up, c for a five-day climb.", style: Style {
         bold: true,
       })
-    } else if state.phase is :waiting {
+    } else if state.play.phase is :waiting {
       ui.label(" Press an arrow key to wake up.", style: Style { bold: true })
-    } else if state.phase is :paused {
+    } else if state.play.phase is :paused {
       offer = if state.can_start_over() { " r starts over." } else { "" }
       ui.label(" Paused.{offer} A ! means too fast for the hem.", style: Style { bold: true })
-    } else if state.news is some(news) {
+    } else if state.play.news is some(news) {
       ui.label(" {news.text}", style: Style { color: if news.is_good { :green } else { :red } })
     }
 
     ui.spacer()
-    if state.game.world.partner.plan() is some(plan) {
+    if state.play.game.world.partner.plan() is some(plan) {
       ui.label("{warning(plan.move)} ", style: Style { color: :yellow, bold: true })
     }
   })
@@ -117,7 +122,7 @@ fn news_line(state: App) {
 
 // It appears by itself, so it takes none of the keys that a player is likely to be holding.
 fn score_card(edit state: App) {
-  score = state.game.score()
+  score = state.play.game.score()
   ui.dialog("score", "Morning {state.seed}: breakfast is over", width: :fixed(58), () => {
     ui.column(gap: 1, padding: (1, 1), () => {
       score_lines(score)
@@ -148,7 +153,7 @@ fn verdict(score: Score) -> Str {
 
 // The score card for a day of a climb.
 fn day_card(edit state: App, trip: Climb) {
-  score = state.game.score()
+  score = state.play.game.score()
   ending = if trip.is_last_day() { "the climb is over" } else { "breakfast is over" }
   ui.dialog("score", "{day_title(trip)}: {ending}", width: :fixed(58), () => {
     ui.column(gap: 1, padding: (1, 1), () => {

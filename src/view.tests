@@ -1,5 +1,6 @@
 // A Session runs the view with no terminal.
 import random
+import ./breakfast { Breakfast }
 import ./cook
 import ./menu { Order }
 import ./planner
@@ -25,6 +26,8 @@ fn Player.frame(edit self, has_colors: Bool = true) -> tui.Frame {
 
 fn Player.screen(edit self, has_colors: Bool = true) -> Text { @frame(has_colors).text() }
 
+fn Player.game(self) -> read Breakfast { @state.play.game }
+
 // What quitting now would print.
 fn Player.printout(self) -> Text { report.on_quitting(@state) }
 
@@ -43,9 +46,9 @@ fn Player.wait(edit self, ticks: Int) {
 test "each arrow, and its letter, shuffles one stride" {
   (keys, x, y) = each(("\x1b[Dh", -1, 0), ("\x1b[Cl", 1, 0), ("\x1b[Ak", 0, -1), ("\x1b[Bj", 0, 1))
   var player = Player.new(1)
-  start = player.state.game.world.player
+  start = player.game().world.player
   player.press(keys)
-  moved = player.state.game.world.player.minus(start)
+  moved = player.game().world.player.minus(start)
   expect (moved.x, moved.y) == (x * 100_000, y * 100_000)
 }
 
@@ -64,23 +67,23 @@ test "the clock runs from the first key, and Space stops it" {
 test "Tab selects the next course" {
   var player = Player.new(1)
   player.press(" \t")
-  expect player.state.selected == 1 and player.screen().contains("▶ Tea")
+  expect player.state.play.selected == 1 and player.screen().contains("▶ Tea")
 }
 
 test "the player is warned before Sam moves" {
   var player = Player.new(1)
-  start = player.state.game.world.partner.position
+  start = player.game().world.partner.position
   player.press(" ")
   for _ in 0..9 * ticks_per_second { player.state.tick() }
-  expect player.screen().contains(": go ") and player.state.game.world.partner.position == start
+  expect player.screen().contains(": go ") and player.game().world.partner.position == start
 }
 
 test "a pause offers r and says what a ! means, in full, beside any of Sam's warnings" {
   var player = Player.new(42), move = each(Move.all)
   player.press(" ")
-  while player.state.game.world.partner.plan()?.move != move {
-    expect player.state.game.ticks < 300 * ticks_per_second
-    if cook.lean_toward(player.state.game.world, zero) is some(way) { player.state.shuffle(way) }
+  while player.game().world.partner.plan()?.move != move {
+    expect player.game().ticks < 300 * ticks_per_second
+    if cook.lean_toward(player.game().world, zero) is some(way) { player.state.shuffle(way) }
     player.state.tick()
   }
 
@@ -162,8 +165,8 @@ test "the score card lists what was served and dropped" {
 test "the tally, the menu and the score card all show what the cook served and dropped" {
   var player = Player.new(0)
   player.press(" ")
-  while not player.state.game.is_over() {
-    if cook.choose_direction(player.state.game) is some(way) { player.state.shuffle(way) }
+  while not player.game().is_over() {
+    if cook.choose_direction(player.game()) is some(way) { player.state.shuffle(way) }
     for _ in 0..cook.ticks_per_key { player.state.tick() }
   }
 
@@ -204,8 +207,8 @@ test "the best verdict takes every course and no drops" {
 fn Player.cook_until_started(edit self, course: Course) {
   @press(" ")
   for _ in 0..120 * ticks_per_second / cook.ticks_per_key {
-    if @state.game.orders[Int(course)].ticks_at_goal > 0 { return }
-    if cook.choose_direction(@state.game) is some(way) { @state.shuffle(way) }
+    if @game().orders[Int(course)].ticks_at_goal > 0 { return }
+    if cook.choose_direction(@game()) is some(way) { @state.shuffle(way) }
     for _ in 0..cook.ticks_per_key { @state.tick() }
   }
 }
@@ -217,7 +220,7 @@ test "once the mug has slid out from under the kettle, the menu asks for it back
 
   player.press("k".repeat(10))
   player.wait(2 * ticks_per_second)
-  expect player.state.game.orders[1].steps_done == 0
+  expect player.game().orders[1].steps_done == 0
   expect player.screen().contains("mug under the kettle") and not player.screen().contains("keep")
 }
 
@@ -228,7 +231,7 @@ test "the menu says to keep an item where it is just when that helps, and else w
   var player = Player.new(seed)
   player.cook_until_started(each(Course.tea, Course.fry_up))
   for _ in 0..3 {
-    game = copy player.state.game
+    game = copy player.game()
     if game.is_over() { return }
 
     text = player.screen()
@@ -253,7 +256,7 @@ fn Player.wreck_breakfast(edit self) {
     for _ in 0..5 * ticks_per_second { @state.tick() }
   }
 
-  expect @state.phase is :finished
+  expect @state.play.phase is :finished
 }
 
 fn Player.expect_lines(edit self, lines: [Str]) {
@@ -274,7 +277,7 @@ test "a day's card has the totals so far, and goes on to the next day but never 
   var player = Player.on(after_days(42, [day_with([:fruit, :tea], [:egg])]))
   player.wreck_breakfast()
   player.press("r")
-  score = player.state.game.score()
+  score = player.game().score()
   player.expect_lines([
     "Climb 42, Day 2 of 5: breakfast is over",
     score.served_line(),
@@ -294,7 +297,7 @@ test "the fifth card sums up the climb, and r plays it again and n the one five 
   earlier = [day_with(Course.all), day_with([:tea], [:egg]), day_with([]), day_with([:toast])]
   var player = Player.on(after_days(u32(number), earlier)), fresh = Player.on(Climb.new(u32(next)))
   player.wreck_breakfast()
-  score = player.state.game.score()
+  score = player.game().score()
   player.expect_lines([
     "Climb {number}, Day 5 of 5: the climb is over",
     score.served_line(),
@@ -325,7 +328,7 @@ test "the opening screen offers c, which starts the climb with that morning's nu
   var player = Player.new(42)
   player.expect_lines(["c for a five-day climb"])
   player.press("c")
-  expect player.state.climb == Climb.new(42) and player.state.phase is :waiting
+  expect player.state.climb == Climb.new(42) and player.state.play.phase is :waiting
 }
 
 test "the instructions are all in sight, and the line about c doesn't run on under them" {
@@ -395,20 +398,20 @@ test "in a frost, the gauges follow the halved grips" {
 // Plays the day on the screen until its card comes, with this score.
 fn Player.play_day(edit self, wish: Score) {
   @press(" ")
-  for key in planner.keys_for(@state.game, wish) {
+  for key in planner.keys_for(@game(), wish) {
     if key is some(direction) { @state.shuffle(direction) }
     for _ in 0..cook.ticks_per_key { @state.tick() }
   }
 
   @wait(2 * ticks_per_second)
-  expect @state.phase is :finished and @state.game.score() == wish
+  expect @state.play.phase is :finished and @game().score() == wish
 }
 
 test "all four courses can be served on every day of climb 42, frost and all, with no drops" {
   set_time_limit(120s)
   var player = Player.on(Climb.new(42))
   for day in 1..=5 {
-    expect player.state.game.world.conditions.is_frosty == (day is 3 | 5)
+    expect player.game().world.conditions.is_frosty == (day is 3 | 5)
     player.expect_lines(["Day {day} of 5", "Water: {F64(19 - 3 * day) / 2.0} kg"])
     player.play_day(Score { served: Course.all, dropped: [] })
     player.expect_lines(["Total: served {4 * day} of 20, dropped 0."])
@@ -453,7 +456,7 @@ test "whatever is pressed, quitting prints each finished climb once and in order
   player.press("c")
   var was_on_fifth_card = false
   while finished.size < 3 {
-    expect player.state.game.ticks < 3600 * ticks_per_second
+    expect player.game().ticks < 3600 * ticks_per_second
 
     // The screen is read after each key or lurch, so that no fifth card goes unseen.
     if rng.below(2) == 0 {
@@ -467,7 +470,7 @@ test "whatever is pressed, quitting prints each finished climb once and in order
     screen = player.screen(has_colors: false)
 
     trip = player.state.climb else panic("a climb never turns into a single morning")
-    score = player.state.game.score()
+    score = player.game().score()
     is_on_fifth_card = screen.contains("the climb is over")
     if is_on_fifth_card and not was_on_fifth_card {
       expect screen.contains(trip.total(score).line())
@@ -483,11 +486,11 @@ test "whatever is pressed, quitting prints each finished climb once and in order
 // Presses the cook's keys for this course until `is_done`, and returns the screen after each.
 fn Player.cook_until(edit self, course: Course, is_done: fn(Order) -> Bool) -> List<Text> {
   var screens = List<Text>()
-  while not is_done(@state.game.orders[Int(course)]) {
-    expect @state.game.ticks < 60 * ticks_per_second
-    step = @state.game.orders[Int(course)].next_step() else panic("it's been served")
-    way = if @state.game.ticks % cook.ticks_per_key == 0 {
-      cook.steer(@state.game.world, step)
+  while not is_done(@game().orders[Int(course)]) {
+    expect @game().ticks < 60 * ticks_per_second
+    step = @game().orders[Int(course)].next_step() else panic("it's been served")
+    way = if @game().ticks % cook.ticks_per_key == 0 {
+      cook.steer(@game().world, step)
     } else {
       none
     }
@@ -512,7 +515,7 @@ test "after r in a pause with the mug half full, the morning looks and plays as 
   fresh.press(" ")
   screens = player.cook_until(:tea, order => order.steps_done == 1)
   expect screens == fresh.cook_until(:tea, order => order.steps_done == 1)
-  expect player.state.game.world.items == fresh.state.game.world.items
+  expect player.game().world.items == fresh.game().world.items
 
   // The thirtieth tick under the kettle fills the mug.
   expect screens.count(text => text.contains("keep mug there")) == 29
@@ -554,10 +557,10 @@ test "in a single morning, r in a pause brings back what was dropped, as on the 
   var player = Player.new(1), fresh = Player.new(1)
   is_over = each(false, true)
   player.press("l".repeat(20) + "j".repeat(20))
-  while player.state.falls.is_empty() or player.state.game.is_over() != is_over { player.wait(1) }
+  while player.state.play.falls.is_empty() or player.game().is_over() != is_over { player.wait(1) }
   player.press(" r")
   expect player.screen() == fresh.screen() and player.printout() == fresh.printout()
-  expect player.state.falls.is_empty() and player.state.news is none
+  expect player.state.play.falls.is_empty() and player.state.play.news is none
 }
 
 test "r in a pause starts the same day of a climb over, and the earlier days' scores stand" {
@@ -583,8 +586,8 @@ test "r in a pause starts the same day of a climb over, and the earlier days' sc
 test "in a climb, what was served and dropped before starting over is still in the day's score" {
   var player = Player.on(Climb.new(0))
   player.press(" ")
-  while player.state.game.score().served.size < 2 {
-    if cook.choose_direction(player.state.game) is some(way) { player.state.shuffle(way) }
+  while player.game().score().served.size < 2 {
+    if cook.choose_direction(player.game()) is some(way) { player.state.shuffle(way) }
     for _ in 0..cook.ticks_per_key { player.state.tick() }
   }
 
@@ -598,7 +601,7 @@ test "in a climb, what was served and dropped before starting over is still in t
 test "a pause just before a day's card doesn't offer r, and r does nothing then or on the card" {
   var player = Player.on(Climb.new(42))
   player.press("l".repeat(20) + "j".repeat(20))
-  while not player.state.game.is_over() { player.wait(1) }
+  while not player.game().is_over() { player.wait(1) }
   player.press(" r")
   player.expect_lines(["Paused. A ! means"])
 
@@ -617,10 +620,10 @@ test "after starting over, the waiting screen goes by what's still aboard, and i
     for keys in ["l", "j", "h", "ll", "lj"] {
       player.press(keys.repeat(20))
       for _ in 0..5 * ticks_per_second / 2 { player.state.tick() }
-      if player.state.game.is_over() { break }
+      if player.game().is_over() { break }
 
       player.press(" r")
-      game = copy player.state.game
+      game = copy player.game()
       var lines: List<Text> = [
         if game.score().dropped.has(:water) { "Water: none" } else { "Water: 8 kg" },
       ]
@@ -645,8 +648,8 @@ test "after starting over, the waiting screen goes by what's still aboard, and i
 // In morning 3, three steps toward the front roll an orange to Sam.
 fn Player.feed_sam_and_start_over(edit self) {
   @press("jjj")
-  while @state.game.outcome().eaten.is_empty() {
-    expect @state.game.ticks < 4 * ticks_per_second
+  while @game().outcome().eaten.is_empty() {
+    expect @game().ticks < 4 * ticks_per_second
     @wait(1)
   }
 
@@ -661,10 +664,10 @@ test "in a climb, Sam's orange still counts after starting over, so one can fall
   player.expect_lines(["▶ Oranges", "one more to Sam"])
 
   player.wait(5 * ticks_per_second)
-  expect player.state.game.score().dropped.count(kind => kind is :orange) == 1
+  expect player.game().score().dropped.count(kind => kind is :orange) == 1
   player.expect_lines(["0:05", "▶ Oranges", "one more to Sam"])
 
-  while player.state.game.score().dropped.count(kind => kind is :orange) == 1 {
+  while player.game().score().dropped.count(kind => kind is :orange) == 1 {
     expect player.screen().contains("one more to Sam")
     player.wait(1)
   }
@@ -677,8 +680,8 @@ test "however often a day starts over, Oranges takes two, and the third is there
   player.feed_sam_and_start_over()
   player.press("  r  r ")
   _ = player.cook_until(:fruit, order => order.is_served())
-  expect player.state.game.outcome().eaten == [Kind.orange, :orange]
-  expect player.state.game.score() == Score { served: [:fruit], dropped: [] }
+  expect player.game().outcome().eaten == [Kind.orange, :orange]
+  expect player.game().score() == Score { served: [:fruit], dropped: [] }
 
   player.press(" r")
   player.play_day(Score { served: Course.all, dropped: [] })
@@ -691,7 +694,7 @@ test "however often a day starts over, Oranges takes two, and the third is there
 test "in a single morning, starting over brings Sam's orange back, and it no longer counts" {
   var player = Player.new(3)
   player.feed_sam_and_start_over()
-  expect player.state.game.world.items == App.new(3).game.world.items
+  expect player.game().world.items == App.new(3).play.game.world.items
   player.press(" ")
   player.expect_lines(["▶ Oranges", "orange to Sam's head"])
 }
@@ -732,7 +735,7 @@ fn after_losing_the_jam() -> Player {
   var player = Player.on(Climb.new(56))
   player.press("\x1b[B".repeat(8))
   while not player.screen().contains("The jam is about to be spread very thin.") {
-    expect player.state.game.ticks < 20 * ticks_per_second
+    expect player.game().ticks < 20 * ticks_per_second
     player.wait(1)
   }
 
@@ -775,7 +778,7 @@ test "the kettle's stream stays in a pause, and goes on starting over" {
   var player = Player.new(16)
   player.press("\x1b[C".repeat(4))
   while not player.screen().contains("keep mug there") {
-    expect player.state.game.ticks < 10 * ticks_per_second
+    expect player.game().ticks < 10 * ticks_per_second
     player.wait(1)
   }
 
@@ -791,8 +794,8 @@ test "the kettle's stream stays in a pause, and goes on starting over" {
 test "a frosty day with no water has no stream, before waking or after" {
   var player = Player.on(Climb.new(15))
   for _ in 0..2 {
-    while player.state.phase is not :finished {
-      expect player.state.game.ticks < 120 * ticks_per_second
+    while player.state.play.phase is not :finished {
+      expect player.game().ticks < 120 * ticks_per_second
       player.press("\x1b[B")
       player.state.tick()
     }

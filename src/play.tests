@@ -1,0 +1,83 @@
+import ./app { App }
+import ./cook
+import ./menu { Course }
+import ./staging { after_days, day_with }
+
+fn App.wait(edit self, ticks: Int) {
+  for _ in 0..ticks { @tick() }
+}
+
+test "time stands still before the first move, and during a pause" {
+  var app = App.new(1)
+  app.wait(10)
+  expect app.play.game.ticks == 0
+
+  app.shuffle(:right)
+  app.wait(10)
+  app.toggle_pause()
+  app.wait(10)
+  expect app.play.game.ticks == 10
+}
+
+test "the selection goes round the courses" {
+  var app = App.new(1)
+  for expected in [1, 2, 3, 0] {
+    app.select_next()
+    expect app.play.selected == expected
+  }
+}
+
+test "the selection stays on an open course, and the score follows the last one" {
+  var app = App.new(3)
+  app.toggle_pause()
+  while not app.play.game.is_over() {
+    expect app.play.selected_step() is not none
+    if cook.choose_direction(app.play.game) is some(direction) { app.shuffle(direction) }
+    app.wait(cook.ticks_per_key)
+  }
+
+  expect app.play.phase is :playing
+    and app.play.news is some(latest)
+    and latest.text.contains("served!")
+  app.wait(card_delay_ticks)
+  expect app.play.phase is :finished
+}
+
+test "play goes on with three courses off the menu, until the fourth is too" {
+  var longest_with_one_left = 0
+  for seed in 0..8 {
+    var app = App.new(u32(seed)), ticks_with_one_left = 0
+    for direction in [Direction.right, :outward, :left, :inward, :right] {
+      for _ in 0..6 * ticks_per_second {
+        app.shuffle(direction)
+        app.tick()
+        statuses = app.play.game.orders.map(order => order.status(app.play.game.world))
+        if statuses.has(:open) and statuses.count(status => status is :spoiled) == 3 {
+          expect app.play.phase is :playing
+          ticks_with_one_left += 1
+        }
+      }
+    }
+
+    longest_with_one_left = max(longest_with_one_left, ticks_with_one_left)
+  }
+
+  // The score card would have had time to come up.
+  expect longest_with_one_left > news_ticks
+}
+
+test "with one orange out, Tea is selected, and Sam doesn't eat the orange" {
+  careless = day_with([:fruit], [:orange])
+  var app = App.at_dawn(after_days(42, [careless, careless, careless, day_with([:fruit])]))
+  expect app.play.selected == 1
+
+  step = Course.fruit.steps()[0]
+  while not step.is_met_in(app.play.game.world) {
+    expect app.play.game.ticks < 60 * ticks_per_second
+    app.shuffle(cook.steer(app.play.game.world, step) else :inward)
+    app.wait(cook.ticks_per_key)
+  }
+
+  app.wait(ticks_per_second)
+  expect app.play.game.outcome().eaten.is_empty() and app.play.game.orders[0].steps_done == 0
+}
