@@ -8,11 +8,16 @@ fn App.wait(edit self, ticks: Int) {
   for _ in 0..ticks { @tick() }
 }
 
+fn App.trip(self) -> Climb {
+  :climb(trip) = @outing else panic("it's a single morning")
+  trip
+}
+
 test "the same moves give the same breakfast on day 1 of a climb as in that morning" (
-  seed: u32,
+  morning: u32,
   moves: [Direction; 12],
 ) {
-  var single = App.new(seed), first_day = App.new_climb(seed)
+  var single = App.new(morning), first_day = App.new_climb(morning)
   for direction in moves {
     for _ in 0..3 {
       single.shuffle(direction)
@@ -48,7 +53,7 @@ fn Ledger.expect_dawn_of(self, app: App) {
   expect app.play.phase is :waiting and world.items.all(thing => thing.is_at_rest())
   expect world.items.map(thing => thing.kind) == @aboard.sorted_by(kind => Int(kind))
   for kind in Kind.all {
-    expect app.climb?.bag.count(kind) == @bag.count(other => other == kind)
+    expect app.trip().bag.count(kind) == @bag.count(other => other == kind)
   }
 
   expect world.conditions.water_grams == 8000 - 1500 * @teas
@@ -120,8 +125,8 @@ test "in any climb, each dawn and the score agree with a plain ledger" (number: 
       app.play.game.world.items.filter(thing => thing.state is :aboard(_)).map(thing => thing.kind)
     if app.play.game.orders[1].is_served() { ledger.teas += 1 }
     ledger.scores.push(app.play.game.score())
-    expect app.climb?.scores(app.play.game.score()) == ledger.scores
-    if day < 5 { app = app.next_day() }
+    expect app.trip().scores(app.play.game.score()) == ledger.scores
+    if day < 5 { app.next_day() }
   }
 }
 

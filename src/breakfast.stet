@@ -60,7 +60,7 @@ pub fn Outcome.count_gone(self, kind: Kind) -> Int {
   @eaten.count(listed => listed == kind) + @score.dropped.count(listed => listed == kind)
 }
 
-pub fn Breakfast.new(seed: u32, dawn: Dawn = Dawn {}) -> Breakfast {
+pub fn Breakfast.new(morning: u32, dawn: Dawn = Dawn {}) -> Breakfast {
   claim every thing in result.world.items { thing.is_at_rest() }
   claim every order in result.orders {
     order.steps_done == 0
@@ -71,7 +71,7 @@ pub fn Breakfast.new(seed: u32, dawn: Dawn = Dawn {}) -> Breakfast {
   // The kettle is filled at dawn, so a later fall of the water doesn't matter.
   is_kettle_full = dawn.spread.count(:water) > 0
   orders = Course.all.map(course => Order.new(course, is_kettle_full))
-  Breakfast { world: Camp.new(seed, dawn), orders }
+  Breakfast { world: Camp.new(morning, dawn), orders }
 }
 
 // This holds of any breakfast, however often it has started over.

@@ -11,8 +11,8 @@ fn game_with(things: [(Kind, Int, Int)]) -> Breakfast {
   Breakfast { ..Breakfast.new(1), world: Camp.with_items(items, Partner.new(random.new(1))) }
 }
 
-fn cooked(seed: u32, dawn: Dawn = Dawn {}) -> Breakfast {
-  finished_by_cook(Breakfast.new(seed, dawn))
+fn cooked(morning: u32, dawn: Dawn = Dawn {}) -> Breakfast {
+  finished_by_cook(Breakfast.new(morning, dawn))
 }
 
 fn finished_by_cook(take game: Breakfast) -> Breakfast {
@@ -24,8 +24,8 @@ fn finished_by_cook(take game: Breakfast) -> Breakfast {
   game
 }
 
-fn after_leaning(seed: u32, direction: Direction, seconds: Int) -> Breakfast {
-  var game = Breakfast.new(seed)
+fn after_leaning(morning: u32, direction: Direction, seconds: Int) -> Breakfast {
+  var game = Breakfast.new(morning)
   for _ in 0..seconds * ticks_per_second {
     game.shuffle(direction)
     game.tick()
@@ -34,8 +34,8 @@ fn after_leaning(seed: u32, direction: Direction, seconds: Int) -> Breakfast {
   game
 }
 
-test "a new game has an empty score" (seed: u32) {
-  game = Breakfast.new(seed)
+test "a new game has an empty score" (morning: u32) {
+  game = Breakfast.new(morning)
   expect game.orders.all(order => order.status(game.world) is :open) and not game.is_over()
   expect game.score().served_line() == "Served 0 of 4: nothing"
   expect game.score().dropped_line() == "Dropped 0: nothing"
@@ -49,7 +49,7 @@ test "the score names each course and each thing" {
 
 // The cook watches only the item that it's moving, so it often loses the egg.
 test "a hasty cook serves most of breakfast, and sometimes all of it" {
-  served = List.filled_by(24, seed => cooked(u32(seed)).score().served.size)
+  served = List.filled_by(24, morning => cooked(u32(morning)).score().served.size)
   expect served.min() == 3 and served.max() == 4
 }
 
@@ -59,8 +59,8 @@ test "Sam drops things if the player never counters" {
   expect game.score().served.is_empty() and game.score().dropped.has(:orange)
 }
 
-test "lunging to the end of the cot throws things off" (seed: u32) {
-  expect after_leaning(seed, :right, 6).score().dropped.size > 0
+test "lunging to the end of the cot throws things off" (morning: u32) {
+  expect after_leaning(morning, :right, 6).score().dropped.size > 0
 }
 
 fn ingredients(course: Course) -> List<(Kind, Int, Int)> {
@@ -158,10 +158,10 @@ test "nothing changes once breakfast is over" {
 }
 
 test "in any play, the score agrees with the items, and a closed course stays so" (
-  seed: u32,
+  morning: u32,
   moves: [Direction; 16],
 ) {
-  var game = Breakfast.new(seed)
+  var game = Breakfast.new(morning)
   for direction in moves {
     statuses = game.orders.map(order => order.status(game.world))
     for _ in 0..2 * ticks_per_second {

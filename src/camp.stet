@@ -67,8 +67,9 @@ pub data Dawn {
   pace: Pace = Pace {},
 }
 
-// The player starts at the spot that holds the cot level. The place of a missing item stays empty.
-pub fn Camp.new(seed: u32, dawn: Dawn = Dawn {}) -> Camp {
+// The morning's number fixes the layout and what Sam does. The place of a missing item stays empty,
+// and the player starts at the spot that holds the cot level.
+pub fn Camp.new(morning: u32, dawn: Dawn = Dawn {}) -> Camp {
   claim every thing in result.items { thing.is_at_rest() }
   claim every kind: Kind {
     result.items.count(thing => thing.kind == kind)
@@ -77,7 +78,7 @@ pub fn Camp.new(seed: u32, dawn: Dawn = Dawn {}) -> Camp {
 
   claim result.conditions == dawn.conditions and result.partner.pace == dawn.pace
 
-  var rng = random.new(seed), places = starting_places
+  var rng = random.new(morning), places = starting_places
   rng.shuffle(edit places)
   var items = List<Item>()
   for i, kind in provisions {

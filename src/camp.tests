@@ -8,25 +8,25 @@ fn camp_with(take items: List<Item>) -> Camp { Camp.with_items(items, Partner.ne
 
 const hard_dawn = Dawn { conditions: Conditions { is_frosty: true, water_grams: 2000 } }
 
-test "the morning starts level, with everything apart and still" (seed: u32) {
-  var camp = Camp.new(seed, each(Dawn {}, hard_dawn))
+test "the morning starts level, with everything apart and still" (morning: u32) {
+  var camp = Camp.new(morning, each(Dawn {}, hard_dawn))
   for index, thing in camp.items {
     position = thing.position() else panic("it isn't aboard")
     expect camp.obstacles_for(index).all(other => other.gap(position, thing.kind.radius) > 0)
   }
 
   camp.wait(5)
-  expect camp.slope == zero and camp.items == Camp.new(seed).items
+  expect camp.slope == zero and camp.items == Camp.new(morning).items
 }
 
 test "with some things missing, the rest are in their usual places, and it's level" (
-  seed: u32,
+  morning: u32,
   counts: [u8; 7],
 ) {
   spread = Stock.of(kind => Int(counts[Int(kind)]) % (full_spread.count(kind) + 1))
-  var camp = Camp.new(seed, Dawn { ..hard_dawn, spread })
+  var camp = Camp.new(morning, Dawn { ..hard_dawn, spread })
   camp.wait(5)
-  expect camp.slope == zero and camp.items.all(thing => Camp.new(seed).items.has(thing))
+  expect camp.slope == zero and camp.items.all(thing => Camp.new(morning).items.has(thing))
   expect Stock.of(kind => camp.items.count(thing => thing.kind == kind)) == spread
 }
 
@@ -48,10 +48,10 @@ test "the player stops at the edge, and at Sam" {
 }
 
 test "from the start, there's room to slide the mug toward Sam, and the pan any other way" (
-  seed: u32,
+  morning: u32,
   direction: Direction,
 ) {
-  var camp = Camp.new(seed)
+  var camp = Camp.new(morning)
   for _ in 0..50 { camp.shuffle(direction) }
   kind: Kind = if direction is :left { :mug } else { :pan }
   expect kind.slips_on(camp.balance(), item.usual)
@@ -155,10 +155,10 @@ fn model_balance(camp: Camp) -> (F64, F64) {
 }
 
 test "in any play, the balance matches a model and no two items overlap" (
-  seed: u32,
+  morning: u32,
   moves: [Direction; 12],
 ) {
-  var camp = Camp.new(seed, each(Dawn {}, hard_dawn))
+  var camp = Camp.new(morning, each(Dawn {}, hard_dawn))
   for direction in moves {
     for _ in 0..5 { camp.shuffle(direction) }
     camp.wait(1)
@@ -180,11 +180,11 @@ fn Camp.has_room_around(self, index: Size) -> Bool {
 }
 
 test "in any play, an item with room around it moves as it would alone on that slope" (
-  seed: u32,
+  morning: u32,
   moves: [Direction; 6],
 ) {
   dawn = each(Dawn {}, hard_dawn)
-  var camp = Camp.new(seed, dawn)
+  var camp = Camp.new(morning, dawn)
   for direction in moves {
     for _ in 0..ticks_per_second {
       camp.shuffle(direction)

@@ -1,5 +1,5 @@
 // Five breakfasts in a row: what's in the bag, how each day begins, and how the earlier ones went.
-import ./breakfast { Outcome, Score }
+import ./breakfast { Breakfast, Outcome, Score }
 import ./camp { Dawn, full_spread }
 import ./item { Conditions, Kind }
 import ./menu { Course }
@@ -89,6 +89,9 @@ pub fn Climb.dawn(self) -> Dawn {
     pace: Pace { seconds_less_rest: @day() - 1, warning_seconds: if @day() >= 4 { 1 } else { 2 } },
   }
 }
+
+// Today's breakfast, as it is at dawn.
+pub fn Climb.breakfast(self) -> Breakfast { Breakfast.new(@morning(), @dawn()) }
 
 // The score of each day so far, ending with today's.
 pub fn Climb.scores(self, today: Score) -> List<Score> {

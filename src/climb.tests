@@ -1,4 +1,3 @@
-import ./breakfast { Breakfast }
 import ./camp { Camp }
 import ./staging { after_days, day_with }
 import ./cot { percent, ticks_per_second }
@@ -8,8 +7,6 @@ import ./vector { Vector, zero }
 
 // In the order orange, egg, mug, jam, water, bread, pan.
 fn counts(things: Stock) -> List<Int> { Kind.all.map(kind => Int(things.count(kind))) }
-
-fn Climb.breakfast(self) -> Breakfast { Breakfast.new(@morning(), @dawn()) }
 
 fn Climb.courses_off(self) -> List<Course> {
   game = @breakfast()

@@ -45,8 +45,8 @@ test "the selection stays on an open course, and the score follows the last one"
 
 test "play goes on with three courses off the menu, until the fourth is too" {
   var longest_with_one_left = 0
-  for seed in 0..8 {
-    var app = App.new(u32(seed)), ticks_with_one_left = 0
+  for morning in 0..8 {
+    var app = App.new(u32(morning)), ticks_with_one_left = 0
     for direction in [Direction.right, :outward, :left, :inward, :right] {
       for _ in 0..6 * ticks_per_second {
         app.shuffle(direction)

@@ -5,9 +5,12 @@ import ./climb { Climb }
 
 pub fn on_quitting(state: App) -> Text {
   score = state.play.game.score()
-  trip = state.climb else return of_morning(state.seed, score)
-  reports = state.past_climbs.map(past => of_climb(past.trip, past.last_score))
-  (reports + [of_climb(trip, score)]).join("\n\n")
+  current = match state.outing {
+    :morning(morning) => of_morning(morning, score)
+    :climb(trip) => of_climb(trip, score)
+  }
+
+  (state.past_climbs.map(past => of_climb(past.trip, past.last_score)) + [current]).join("\n\n")
 }
 
 fn of_morning(morning: u32, score: Score) -> Text {

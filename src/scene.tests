@@ -18,14 +18,16 @@ fn sketched(state: App) -> Text {
   frame.text()
 }
 
-test "everything is named before the game starts" (seed: u32) {
-  text = drawn(App.new(seed))
+test "everything is named before the game starts" (morning: u32) {
+  text = drawn(App.new(morning))
   expect Kind.all.all(kind => text.contains(kind.name)) and text.count("orange") == 3
   expect ["you", "Sam", "kettle", "stove"].all(name => text.contains(name))
 }
 
-test "the ▼ and the + that the instructions speak of are there before the game starts" (seed: u32) {
-  for text in [drawn(App.new(seed)), sketched(App.new(seed))] {
+test "the ▼ and the + that the instructions speak of are there before the game starts" (
+  morning: u32,
+) {
+  for text in [drawn(App.new(morning)), sketched(App.new(morning))] {
     expect text.count("▼") == 3 and text.count("+") == 1
   }
 }
@@ -61,8 +63,8 @@ test "the steepest tilts can be drawn, with things falling" {
   expect state.play.game.score().dropped.size > 0
 }
 
-test "without colors, everything is shown by its name" (seed: u32) {
-  text = sketched(App.new(seed))
+test "without colors, everything is shown by its name" (morning: u32) {
+  text = sketched(App.new(morning))
   expect Kind.all.all(kind => text.contains(kind.name)) and not text.contains("▀")
   expect ["you", "Sam", "kettle", "stove", ":::"].all(name => text.contains(name))
 }
@@ -99,10 +101,10 @@ fn expect_every_name(text: Str, world: Camp) {
 }
 
 test "in any play, everything is named in a pause, and without colors all the time" (
-  seed: u32,
+  morning: u32,
   moves: [Direction; 6],
 ) {
-  var state = App.new(seed)
+  var state = App.new(morning)
   for direction in moves {
     // Short moves gather the items along the edges, and don't throw many off.
     for _ in 0..5 { state.shuffle(direction) }
@@ -182,7 +184,7 @@ test "on a day with no water, nothing pours into a mug that's under the kettle" 
   }
 
   expect state.play.game.score().dropped.has(:water)
-  state = state.next_day()
+  state.next_day()
   for _ in 0..4 { state.shuffle(:right) }
   for _ in 0..each(9, 18) * ticks_per_second { state.tick() }
   expect mug_to_kettle().is_met_in(state.play.game.world) and not has_stream(picture_of(state))

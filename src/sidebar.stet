@@ -42,7 +42,7 @@ pub fn show(state: App, has_colors: Bool) {
     if state.play.phase is not :waiting {
       ui.column(() => course_list(state))
       ui.column(() => gauges(state.play.game.world))
-    } else if state.climb is some(trip) {
+    } else if state.outing is :climb(trip) {
       briefing(state, trip, has_colors)
     } else {
       for paragraph in instructions(has_colors) { ui.text(paragraph) }

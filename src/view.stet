@@ -47,14 +47,15 @@ pub fn show(edit state: App, has_colors: Bool) {
 
   if state.play.phase is not :finished {
     handle_input(edit state)
-  } else if state.climb is some(trip) {
-    day_card(edit state, trip)
   } else {
-    score_card(edit state)
+    match state.outing {
+      :morning(morning) => score_card(edit state, morning)
+      :climb(trip) => day_card(edit state, trip)
+    }
   }
 }
 
-fn offers_climb(state: App) -> Bool { state.play.phase is :waiting and state.climb is none }
+fn offers_climb(state: App) -> Bool { state.play.phase is :waiting and state.outing is :morning(_) }
 
 fn handle_input(edit state: App) {
   for direction in Direction.all {
@@ -65,7 +66,10 @@ fn handle_input(edit state: App) {
 
   if ui.is_pressed(:char(' ')) { state.toggle_pause() }
   if ui.is_pressed(:char('r')) { state.start_over() }
-  if offers_climb(state) and ui.is_pressed(:char('c')) { state = App.new_climb(state.seed) }
+  if offers_climb(state) and state.outing is :morning(morning) and ui.is_pressed(:char('c')) {
+    state = App.new_climb(morning)
+  }
+
   if ui.is_pressed(:tab) { state.select_next() }
   if ui.is_pressed(:char('q')) { ui.quit() }
   if state.play.phase is :playing and ui.every("tick", 1s / ticks_per_second) { state.tick() }
@@ -75,7 +79,7 @@ fn header(state: App) {
   score = state.play.game.score()
   tally =
     "Served {score.served.size} of {state.play.game.orders.size}   Dropped {score.dropped.size}"
-  title = if state.climb is some(trip) { day_title(trip) } else { "Breakfast on the Cliff" }
+  title = if state.outing is :climb(trip) { day_title(trip) } else { "Breakfast on the Cliff" }
   ui.row(() => {
     ui.label(" {title}", style: Style { bold: true })
     ui.spacer()
@@ -121,14 +125,14 @@ fn news_line(state: App) {
 }
 
 // It appears by itself, so it takes none of the keys that a player is likely to be holding.
-fn score_card(edit state: App) {
+fn score_card(edit state: App, morning: u32) {
   score = state.play.game.score()
-  ui.dialog("score", "Morning {state.seed}: breakfast is over", width: :fixed(58), () => {
+  ui.dialog("score", "Morning {morning}: breakfast is over", width: :fixed(58), () => {
     ui.column(gap: 1, padding: (1, 1), () => {
       score_lines(score)
       ui.text(verdict(score))
-      if ui.is_pressed(:char('n'), help: "next morning") { state = state.next_morning() }
-      if ui.is_pressed(:char('r'), help: "this one again") { state = App.new(state.seed) }
+      if ui.is_pressed(:char('n'), help: "next morning") { state = App.new(morning +% 1) }
+      if ui.is_pressed(:char('r'), help: "this one again") { state = App.new(morning) }
       if ui.is_pressed(:char('q'), help: "quit") { ui.quit() }
       ui.key_help()
     })
@@ -166,12 +170,10 @@ fn day_card(edit state: App, trip: Climb) {
       if trip.is_last_day() {
         ui.text(climb_verdict(trip.total(score)))
         next_number = trip.number +% u32(climb.days)
-        if ui.is_pressed(:char('n'), help: "next climb") { state = state.next_climb(next_number) }
-        if ui.is_pressed(:char('r'), help: "this climb again") {
-          state = state.next_climb(trip.number)
-        }
+        if ui.is_pressed(:char('n'), help: "next climb") { state.next_climb(next_number) }
+        if ui.is_pressed(:char('r'), help: "this climb again") { state.next_climb(trip.number) }
       } else if ui.is_pressed(:char('n'), help: "next day") {
-        state = state.next_day()
+        state.next_day()
       }
 
       if ui.is_pressed(:char('q'), help: "quit") { ui.quit() }

@@ -12,8 +12,8 @@ import ./item { Kind }
 
 type Player { state: App, session: ui.Session }
 
-fn Player.new(seed: u32, size: (Int, Int) = (80, 24)) -> Player {
-  Player { state: App.new(seed), session: ui.Session.new(size) }
+fn Player.new(morning: u32, size: (Int, Int) = (80, 24)) -> Player {
+  Player { state: App.new(morning), session: ui.Session.new(size) }
 }
 
 fn Player.on(take trip: Climb) -> Player {
@@ -125,8 +125,8 @@ test "the instructions describe the goal as it's drawn, with colors and without"
   expect plain.contains("the cot level.") and not plain.contains("…")
 }
 
-test "without colors, no screen from waking to the score card relies on one" (seed: u32) {
-  var player = Player.new(seed)
+test "without colors, no screen from waking to the score card relies on one" (morning: u32) {
+  var player = Player.new(morning)
   for keys in ["", " ", " ", "l".repeat(20) + "j".repeat(20), "h".repeat(40)] {
     player.press(keys)
     for _ in 0..5 * ticks_per_second { player.state.tick() }
@@ -191,10 +191,10 @@ test "the tally, the menu and the score card all show what the cook served and d
 }
 
 test "from the score card, r plays the same morning and n the next" {
-  (key, seed) = each(("r", 1), ("n", 2))
-  var player = after_a_disaster(), fresh = Player.new(u32(seed))
+  (key, morning) = each(("r", 1), ("n", 2))
+  var player = after_a_disaster(), fresh = Player.new(u32(morning))
   player.press(key)
-  expect player.state.seed == seed and player.screen() == fresh.screen()
+  expect player.state.outing == :morning(u32(morning)) and player.screen() == fresh.screen()
 }
 
 test "the best verdict takes every course and no drops" {
@@ -225,10 +225,10 @@ test "once the mug has slid out from under the kettle, the menu asks for it back
 }
 
 test "the menu says to keep an item where it is just when that helps, and else where it goes" (
-  seed: u32,
+  morning: u32,
   lurch: Direction,
 ) {
-  var player = Player.new(seed)
+  var player = Player.new(morning)
   player.cook_until_started(each(Course.tea, Course.fry_up))
   for _ in 0..3 {
     game = copy player.game()
@@ -310,7 +310,7 @@ test "the fifth card sums up the climb, and r plays it again and n the one five 
   ])
 
   player.press(key)
-  expect player.state.climb == Climb.new(u32(next)) and player.screen() == fresh.screen()
+  expect player.state.outing == :climb(Climb.new(u32(next))) and player.screen() == fresh.screen()
 }
 
 test "the best verdict on a climb takes every course and no drops" {
@@ -328,7 +328,7 @@ test "the opening screen offers c, which starts the climb with that morning's nu
   var player = Player.new(42)
   player.expect_lines(["c for a five-day climb"])
   player.press("c")
-  expect player.state.climb == Climb.new(42) and player.state.play.phase is :waiting
+  expect player.state.outing == :climb(Climb.new(42)) and player.state.play.phase is :waiting
 }
 
 test "the instructions are all in sight, and the line about c doesn't run on under them" {
@@ -348,7 +348,7 @@ test "c does nothing in play, in a pause, on a card or during a climb" {
   for keys in [" c", " c"] { player.press(keys) }
   player.wreck_breakfast()
   player.press("c")
-  expect player.state.climb is none
+  expect player.state.outing is :morning(_)
 
   later_day.press("c")
   expect later_day.screen().contains("Climb 42, Day 2") and not later_day.screen().contains("c for")
@@ -469,7 +469,7 @@ test "whatever is pressed, quitting prints each finished climb once and in order
 
     screen = player.screen(has_colors: false)
 
-    trip = player.state.climb else panic("a climb never turns into a single morning")
+    :climb(trip) = player.state.outing else panic("a climb never turns into a single morning")
     score = player.game().score()
     is_on_fifth_card = screen.contains("the climb is over")
     if is_on_fifth_card and not was_on_fifth_card {
