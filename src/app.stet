@@ -196,6 +196,10 @@ fn App.begin_morning(edit self, morning: u32) {
 }
 
 fn App.begin_day(edit self, take trip: Climb) {
+  claim every kind: Kind {
+    menu.count_aboard(@play.game.world.items, kind) == trip.spread.count(kind)
+  }
+
   @play = Play.new(trip.breakfast())
   @outing = :climb(trip)
 }
