@@ -1,12 +1,8 @@
 import random
-import ./cook
+import ./cook { Playable }
 import ./cot { percent, ticks_per_second }
 import ./staging { after_days, day_with }
 import ./vector { zero }
-
-fn App.wait(edit self, ticks: Int) {
-  for _ in 0..ticks { @tick() }
-}
 
 fn App.trip(self) -> Climb {
   :climb(trip) = @outing else panic("it's a single morning")
@@ -93,10 +89,7 @@ fn App.pause_and_start_over(edit self, dawn: Camp) {
 fn App.play_badly(edit self, careful_seconds: Int, edit rng: random.Rng) {
   dawn = @play.game.world
   @toggle_pause()
-  for _ in 0..careful_seconds * ticks_per_second / cook.ticks_per_key {
-    if cook.choose_direction(@play.game) is some(direction) { @shuffle(direction) }
-    @wait(cook.ticks_per_key)
-  }
+  for _ in 0..careful_seconds * ticks_per_second / cook.ticks_per_key { cook.take_turn(edit self) }
 
   while @play.phase is not :finished {
     expect @play.game.ticks < 3600 * ticks_per_second

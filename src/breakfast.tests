@@ -1,5 +1,5 @@
 import random
-import ./cook
+import ./cook { Playable }
 import ./cot { ticks_per_second }
 import ./partner { Partner }
 import ./stock { Stock }
@@ -16,10 +16,7 @@ fn cooked(morning: u32, dawn: Dawn = Dawn {}) -> Breakfast {
 }
 
 fn finished_by_cook(take game: Breakfast) -> Breakfast {
-  while not game.is_over() and game.ticks < 300 * ticks_per_second {
-    if cook.choose_direction(game) is some(direction) { game.shuffle(direction) }
-    for _ in 0..cook.ticks_per_key { game.tick() }
-  }
+  while not game.is_over() and game.ticks < 300 * ticks_per_second { cook.take_turn(edit game) }
 
   game
 }
@@ -55,7 +52,7 @@ test "a hasty cook serves most of breakfast, and sometimes all of it" {
 
 test "Sam drops things if the player never counters" {
   var game = Breakfast.new(0)
-  for _ in 0..120 * ticks_per_second { game.tick() }
+  game.wait(120 * ticks_per_second)
   expect game.score().served.is_empty() and game.score().dropped.has(:orange)
 }
 
@@ -121,7 +118,7 @@ test "a day later, there's still time to serve a course" {
   var game = game_with([(:jam, 40, 40), (:bread, 80, 40)])
   game.ticks = 24 * 3600 * ticks_per_second
   for _ in 0..6 { game.shuffle(:right) }
-  for _ in 0..5 * ticks_per_second { game.tick() }
+  game.wait(5 * ticks_per_second)
   expect game.score() == Score { served: [:toast], dropped: [] }
 }
 
@@ -141,7 +138,7 @@ test "starting over keeps an eaten orange's step, however many are left" {
 test "starting over empties the mug and cools the pan, whether they're half done or done" {
   var game = game_with([(:mug, 28, -42), (:pan, 85, 38), (:egg, 0, 50)])
   (first, orders) = (game.world, game.orders)
-  for _ in 0..each(15, 30) { game.tick() }
+  game.wait(each(15, 30))
   expect game.orders[1] != orders[1] and game.orders[3] != orders[3]
 
   game.start_over(first)

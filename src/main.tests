@@ -39,12 +39,9 @@ fn type_like_the_cook(morning: u32, courses: Int) -> Duration {
   var game = Breakfast.new(morning), time = 1025ms
   while game.score().served.size < courses {
     expect not game.is_over() and time < 5m
-    if cook.choose_direction(game) is some(direction) {
-      game.shuffle(direction)
-      Stdin.after(time, letter(direction))
-    }
-
-    for _ in 0..cook.ticks_per_key { game.tick() }
+    key = cook.choose_direction(game)
+    if key is some(direction) { Stdin.after(time, letter(direction)) }
+    cook.press(edit game, key)
     time += 50ms * cook.ticks_per_key
   }
 

@@ -1,5 +1,5 @@
 // A computer player that looks ahead, for tests that need a breakfast to end in a certain way. It
-// keeps a few plays going, tries several leans in each for a second, and keeps the best of those.
+// keeps a few attempts going, tries several leans in each for a second, and keeps the best.
 import random
 import ./breakfast { Breakfast, Score }
 import ./camp { Camp, Direction }
@@ -9,13 +9,13 @@ import ./item { Kind }
 import ./menu { Step }
 import ./vector { Vector, cm, zero }
 
-const plays_kept = 8
+const attempts_kept = 8
 const leans_tried = 6
 const max_seconds = 90
 const max_searches = 20
 
 // There's a key, or none, for each `cook.ticks_per_key` ticks.
-data Play { game: Breakfast, keys: List<Direction?> = [] }
+data Attempt { game: Breakfast, keys: List<Direction?> = [] }
 
 // Returns keys that end the breakfast with just this score.
 pub fn keys_for(game: Breakfast, wish: Score) -> List<Direction?> {
@@ -28,21 +28,21 @@ pub fn keys_for(game: Breakfast, wish: Score) -> List<Direction?> {
 }
 
 fn search(game: Breakfast, wish: Score, take rng: random.Rng) -> List<Direction?>? {
-  var plays: List<Play> = [Play { game }]
+  var attempts: List<Attempt> = [Attempt { game }]
   for _ in 0..max_seconds {
-    var tried = List<Play>()
-    for play in plays {
+    var tried = List<Attempt>()
+    for attempt in attempts {
       for _ in 0..leans_tried {
-        tried.push(after_leaning(play, choose_lean(play.game, edit rng)))
+        tried.push(after_leaning(attempt, choose_lean(attempt.game, edit rng)))
       }
     }
 
-    tried.retain(play => can_still_reach(play.game, wish))
-    if tried.first_where(play => play.game.is_over()) is some(winner) { return winner.keys }
-    tried.sort_by_int(play => -merit(play.game))
-    tried.dedup_by(play => play.game.world.player)
-    tried.truncate(plays_kept)
-    if not tried.is_empty() { plays = tried }
+    tried.retain(attempt => can_still_reach(attempt.game, wish))
+    if tried.first_where(attempt => attempt.game.is_over()) is some(winner) { return winner.keys }
+    tried.sort_by_int(attempt => -merit(attempt.game))
+    tried.dedup_by(attempt => attempt.game.world.player)
+    tried.truncate(attempts_kept)
+    if not tried.is_empty() { attempts = tried }
   }
 
   none
@@ -56,16 +56,15 @@ fn choose_lean(game: Breakfast, edit rng: random.Rng) -> Vector {
   (aim else zero).plus(Vector { x: rng.between(-spread, spread), y: rng.between(-spread, spread) })
 }
 
-fn after_leaning(take play: Play, slope: Vector) -> Play {
+fn after_leaning(take attempt: Attempt, slope: Vector) -> Attempt {
   for _ in 0..ticks_per_second / cook.ticks_per_key {
-    if play.game.is_over() { break }
-    key = cook.lean_toward(play.game.world, slope)
-    if key is some(direction) { play.game.shuffle(direction) }
-    for _ in 0..cook.ticks_per_key { play.game.tick() }
-    play.keys.push(key)
+    if attempt.game.is_over() { break }
+    key = cook.lean_toward(attempt.game.world, slope)
+    cook.press(edit attempt.game, key)
+    attempt.keys.push(key)
   }
 
-  play
+  attempt
 }
 
 fn can_still_reach(game: Breakfast, wish: Score) -> Bool {

@@ -1,11 +1,7 @@
 import ./app { App }
-import ./cook
+import ./cook { Playable }
 import ./menu { Course }
 import ./staging { after_days, day_with }
-
-fn App.wait(edit self, ticks: Int) {
-  for _ in 0..ticks { @tick() }
-}
 
 test "time stands still before the first move, and during a pause" {
   var app = App.new(1)
@@ -32,8 +28,7 @@ test "the selection stays on an open course, and the score follows the last one"
   app.toggle_pause()
   while not app.play.game.is_over() {
     expect app.play.selected_step() is not none
-    if cook.choose_direction(app.play.game) is some(direction) { app.shuffle(direction) }
-    app.wait(cook.ticks_per_key)
+    cook.take_turn(edit app)
   }
 
   expect app.play.phase is :playing
@@ -74,8 +69,7 @@ test "with one orange out, Tea is selected, and Sam doesn't eat the orange" {
   step = Course.fruit.steps()[0]
   while not step.is_met_in(app.play.game.world) {
     expect app.play.game.ticks < 60 * ticks_per_second
-    app.shuffle(cook.steer(app.play.game.world, step) else :inward)
-    app.wait(cook.ticks_per_key)
+    cook.press(edit app, cook.steer(app.play.game.world, step) else :inward)
   }
 
   app.wait(ticks_per_second)

@@ -1,6 +1,6 @@
 import ./app { App }
 import ./camp { Direction }
-import ./cook
+import ./cook { Playable }
 import ./item { Kind }
 import ./staging { after_days, day_with }
 
@@ -43,7 +43,7 @@ test "in play, only the items for the selected course are marked" {
 test "an arrow on Sam shows the move that's coming" {
   var state = App.new(1)
   state.toggle_pause()
-  for _ in 0..9 * ticks_per_second { state.tick() }
+  state.wait(9 * ticks_per_second)
   expect state.play.game.world.partner.plan() is some(plan)
     and drawn(state).contains(move_cue(plan.move))
 }
@@ -75,17 +75,14 @@ test "the player is still in sight in the lowest corner" {
     for _ in 0..40 { state.shuffle(direction) }
   }
 
-  for _ in 0..2 * ticks_per_second { state.tick() }
+  state.wait(2 * ticks_per_second)
   expect state.play.phase is :playing and sketched(state).contains("you")
 }
 
 test "an orange that's beside the stove doesn't hide it, and a warning doesn't hide Sam" {
   var state = App.new(0)
   state.toggle_pause()
-  for _ in 0..8 * ticks_per_second / cook.ticks_per_key {
-    if cook.choose_direction(state.play.game) is some(direction) { state.shuffle(direction) }
-    for _ in 0..cook.ticks_per_key { state.tick() }
-  }
+  for _ in 0..8 * ticks_per_second / cook.ticks_per_key { cook.take_turn(edit state) }
 
   state.toggle_pause()
   text = each(drawn(state), sketched(state))
@@ -108,7 +105,7 @@ test "in any play, everything is named in a pause, and without colors all the ti
   for direction in moves {
     // Short moves gather the items along the edges, and don't throw many off.
     for _ in 0..5 { state.shuffle(direction) }
-    for _ in 0..3 * ticks_per_second { state.tick() }
+    state.wait(3 * ticks_per_second)
     expect_every_name(sketched(state), state.play.game.world)
     state.toggle_pause()
     if state.play.phase is :paused { expect_every_name(drawn(state), state.play.game.world) }
@@ -167,12 +164,7 @@ pub fn has_stream(frame: Frame) -> Bool {
 fn mug_to_kettle() -> menu.Step { Course.tea.steps()[0] }
 
 fn steer_mug_for_a_tick(edit state: App) {
-  world = state.play.game.world
-  if state.play.game.ticks % cook.ticks_per_key == 0
-      and cook.steer(world, mug_to_kettle()) is some(way) {
-    state.shuffle(way)
-  }
-
+  cook.steer_if_due(edit state, mug_to_kettle())
   state.tick()
 }
 
@@ -186,7 +178,7 @@ test "on a day with no water, nothing pours into a mug that's under the kettle" 
   expect state.play.game.score().dropped.has(:water)
   state.next_day()
   for _ in 0..4 { state.shuffle(:right) }
-  for _ in 0..each(9, 18) * ticks_per_second { state.tick() }
+  state.wait(each(9, 18) * ticks_per_second)
   expect mug_to_kettle().is_met_in(state.play.game.world) and not has_stream(picture_of(state))
 }
 
@@ -209,8 +201,7 @@ test "after the water has fallen, the kettle still fills that day's mug, and the
 
   while not state.play.game.score().served.has(:tea) {
     expect state.play.game.ticks < 60 * ticks_per_second and not state.play.game.is_over()
-    if cook.steer(state.play.game.world, Course.tea.steps()[1]) is some(way) { state.shuffle(way) }
-    for _ in 0..cook.ticks_per_key { state.tick() }
+    cook.press(edit state, cook.steer(state.play.game.world, Course.tea.steps()[1]))
   }
 }
 

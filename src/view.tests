@@ -1,7 +1,7 @@
 // A Session runs the view with no terminal.
 import random
 import ./breakfast { Breakfast }
-import ./cook
+import ./cook { Playable }
 import ./menu { Order }
 import ./planner
 import ./report
@@ -74,7 +74,7 @@ test "the player is warned before Sam moves" {
   var player = Player.new(1)
   start = player.game().world.partner.position
   player.press(" ")
-  for _ in 0..9 * ticks_per_second { player.state.tick() }
+  player.state.wait(9 * ticks_per_second)
   expect player.screen().contains(": go ") and player.game().world.partner.position == start
 }
 
@@ -129,7 +129,7 @@ test "without colors, no screen from waking to the score card relies on one" (mo
   var player = Player.new(morning)
   for keys in ["", " ", " ", "l".repeat(20) + "j".repeat(20), "h".repeat(40)] {
     player.press(keys)
-    for _ in 0..5 * ticks_per_second { player.state.tick() }
+    player.state.wait(5 * ticks_per_second)
     words = player.screen(has_colors: false).words().map(word => Text(word.trim_chars(".")))
     for color in ["green", "gray", "red", "yellow", "blue", "white"] { expect not words.has(color) }
   }
@@ -165,10 +165,7 @@ test "the score card lists what was served and dropped" {
 test "the tally, the menu and the score card all show what the cook served and dropped" {
   var player = Player.new(0)
   player.press(" ")
-  while not player.game().is_over() {
-    if cook.choose_direction(player.game()) is some(way) { player.state.shuffle(way) }
-    for _ in 0..cook.ticks_per_key { player.state.tick() }
-  }
+  while not player.game().is_over() { cook.take_turn(edit player.state) }
 
   for line in [
     "Served 3 of 4   Dropped 2",
@@ -208,8 +205,7 @@ fn Player.cook_until_started(edit self, course: Course) {
   @press(" ")
   for _ in 0..120 * ticks_per_second / cook.ticks_per_key {
     if @game().orders[Int(course)].ticks_at_goal > 0 { return }
-    if cook.choose_direction(@game()) is some(way) { @state.shuffle(way) }
-    for _ in 0..cook.ticks_per_key { @state.tick() }
+    cook.take_turn(edit @state)
   }
 }
 
@@ -245,7 +241,7 @@ test "the menu says to keep an item where it is just when that helps, and else w
     }
 
     for _ in 0..10 { player.state.shuffle(lurch) }
-    for _ in 0..ticks_per_second { player.state.tick() }
+    player.state.wait(ticks_per_second)
   }
 }
 
@@ -253,7 +249,7 @@ test "the menu says to keep an item where it is just when that helps, and else w
 fn Player.wreck_breakfast(edit self) {
   for keys in ["l", "j", "h", "k", "l", "j"] {
     @press(keys.repeat(30))
-    for _ in 0..5 * ticks_per_second { @state.tick() }
+    @state.wait(5 * ticks_per_second)
   }
 
   expect @state.play.phase is :finished
@@ -398,11 +394,7 @@ test "in a frost, the gauges follow the halved grips" {
 // Plays the day on the screen until its card comes, with this score.
 fn Player.play_day(edit self, wish: Score) {
   @press(" ")
-  for key in planner.keys_for(@game(), wish) {
-    if key is some(direction) { @state.shuffle(direction) }
-    for _ in 0..cook.ticks_per_key { @state.tick() }
-  }
-
+  for key in planner.keys_for(@game(), wish) { cook.press(edit @state, key) }
   @wait(2 * ticks_per_second)
   expect @state.play.phase is :finished and @game().score() == wish
 }
@@ -464,7 +456,7 @@ test "whatever is pressed, quitting prints each finished climb once and in order
     } else {
       direction = Direction.all[rng.below(4)]
       for _ in 0..30 { player.state.shuffle(direction) }
-      for _ in 0..rng.below(8 * ticks_per_second) { player.state.tick() }
+      player.state.wait(rng.below(8 * ticks_per_second))
     }
 
     screen = player.screen(has_colors: false)
@@ -489,13 +481,7 @@ fn Player.cook_until(edit self, course: Course, is_done: fn(Order) -> Bool) -> L
   while not is_done(@game().orders[Int(course)]) {
     expect @game().ticks < 60 * ticks_per_second
     step = @game().orders[Int(course)].next_step() else panic("it's been served")
-    way = if @game().ticks % cook.ticks_per_key == 0 {
-      cook.steer(@game().world, step)
-    } else {
-      none
-    }
-
-    if way is some(direction) { @state.shuffle(direction) }
+    cook.steer_if_due(edit @state, step)
     @wait(1)
     screens.push(@screen())
   }
@@ -586,10 +572,7 @@ test "r in a pause starts the same day of a climb over, and the earlier days' sc
 test "in a climb, what was served and dropped before starting over is still in the day's score" {
   var player = Player.on(Climb.new(0))
   player.press(" ")
-  while player.game().score().served.size < 2 {
-    if cook.choose_direction(player.game()) is some(way) { player.state.shuffle(way) }
-    for _ in 0..cook.ticks_per_key { player.state.tick() }
-  }
+  while player.game().score().served.size < 2 { cook.take_turn(edit player.state) }
 
   player.press(" r")
   player.expect_lines(["wake up", "Served 2 of 4   Dropped 1   0:00", "9 oranges", "Water: 8 kg"])
@@ -619,7 +602,7 @@ test "after starting over, the waiting screen goes by what's still aboard, and i
     var player = Player.on(after_days(u32(number), earlier))
     for keys in ["l", "j", "h", "ll", "lj"] {
       player.press(keys.repeat(20))
-      for _ in 0..5 * ticks_per_second / 2 { player.state.tick() }
+      player.state.wait(5 * ticks_per_second / 2)
       if player.game().is_over() { break }
 
       player.press(" r")
