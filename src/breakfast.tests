@@ -1,14 +1,10 @@
-import random
 import ./cook { Playable }
 import ./cot { ticks_per_second }
-import ./partner { Partner }
+import ./staging { camp_with }
 import ./stock { Stock }
-import ./vector { from_cm }
 
-// Sam's head is at (-26, 0).
 fn game_with(things: [(Kind, Int, Int)]) -> Breakfast {
-  items = things.map(((kind, x, y)) => Item.new(kind, from_cm(x, y)))
-  Breakfast { ..Breakfast.new(1), world: Camp.with_items(items, Partner.new(random.new(1))) }
+  Breakfast { ..Breakfast.new(1), world: camp_with(things) }
 }
 
 fn cooked(morning: u32, dawn: Dawn = Dawn {}) -> Breakfast {

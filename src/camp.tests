@@ -1,10 +1,9 @@
 import ./cot { percent, ticks_per_second }
+import ./staging { camp_with }
 
 fn Camp.wait(edit self, seconds: Int) {
   for _ in 0..seconds * ticks_per_second { @tick() }
 }
-
-fn camp_with(take items: List<Item>) -> Camp { Camp.with_items(items, Partner.new(random.new(1))) }
 
 const hard_dawn = Dawn { conditions: Conditions { is_frosty: true, water_grams: 2000 } }
 
@@ -65,12 +64,12 @@ test "Sam's first move tilts the cot" {
 
 test "the water is 8 kg of ballast" {
   // At 75 cm out, it takes 8 cm of the player's 75 kg to counter it.
-  laden = camp_with([Item.new(:water, from_cm(-75, 0))])
+  laden = camp_with([(:water, -75, 0)])
   expect laden.level_spot().minus(camp_with([]).level_spot()) == from_cm(8, 0)
 }
 
 test "the cot swings back when the water falls off" {
-  var camp = camp_with([Item.new(:water, from_cm(50, 40))])
+  var camp = camp_with([(:water, 50, 40)])
   for _ in 0..20 { camp.shuffle(:right) }
   for _ in 0..8 * ticks_per_second {
     if camp.items[0].state is :aboard(_) { camp.tick() }
@@ -95,8 +94,8 @@ test "a parked egg stays aboard with both climbers and the ballast at its end of
 }
 
 test "an orange that hits the pan doesn't move it" {
-  pan = Item.new(:pan, from_cm(90, 40))
-  var camp = camp_with([Item.new(:orange, from_cm(60, 40)), pan])
+  var camp = camp_with([(:orange, 60, 40), (:pan, 90, 40)])
+  pan = camp.items[1]
   for _ in 0..5 { camp.shuffle(:right) }
   camp.wait(2)
   expect camp.items[0].position() is some(position) and 72 * cm < position.x < 75 * cm
@@ -104,14 +103,14 @@ test "an orange that hits the pan doesn't move it" {
 }
 
 test "an orange stops against Sam's side" {
-  var camp = camp_with([Item.new(:orange, from_cm(-52, -40))])
+  var camp = camp_with([(:orange, -52, -40)])
   for _ in 0..4 { camp.shuffle(:outward) }
   camp.wait(5)
   expect camp.items[0].position() is some(position) and -23 * cm < position.y <= -22 * cm
 }
 
 test "an orange comes up against the player" {
-  var camp = camp_with([Item.new(:orange, from_cm(20, 0))])
+  var camp = camp_with([(:orange, 20, 0)])
   camp.player = from_cm(60, 0)
   camp.wait(5)
 
@@ -121,9 +120,8 @@ test "an orange comes up against the player" {
 }
 
 test "the player steps over an item without moving it" {
-  pan = Item.new(:pan, from_cm(62, 0))
-  var camp = camp_with([pan])
-  start = camp.player
+  var camp = camp_with([(:pan, 62, 0)])
+  (start, pan) = (camp.player, camp.items[0])
   for _ in 0..5 { camp.shuffle(:right) }
   camp.wait(2)
   expect camp.player == start.plus(from_cm(25, 0)) and camp.items == [pan]

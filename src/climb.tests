@@ -2,6 +2,7 @@ import ./camp { Camp }
 import ./staging { after_days, day_with }
 import ./cot { percent, ticks_per_second }
 import ./item { Item }
+import ./partner { time_next_move }
 import ./report
 import ./vector { Vector, zero }
 
@@ -97,15 +98,9 @@ test "Sam rests less each day, and gives less warning on the last two" {
     each((1, 8, 2, 4, 9), (2, 7, 2, 3, 8), (3, 6, 2, 2, 7), (4, 5, 1, 1, 6), (5, 4, 1, 1, 5))
   var sam = after_two_teas(day).breakfast().world.partner, rests = List<Int>()
   for _ in 0..100 {
-    var rested = 0, warned = 0
-    while sam.activity is not :moving(_) {
-      if sam.plan() is none { rested += 1 } else { warned += 1 }
-      sam.tick()
-    }
-
+    (rested, warned, _) = time_next_move(edit sam)
     expect warned == warning * ticks_per_second
     rests.push(rested)
-    while sam.activity is :moving(_) { sam.tick() }
   }
 
   expect rests[0] == first_rest * ticks_per_second

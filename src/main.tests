@@ -7,6 +7,7 @@ import ./breakfast { Breakfast, Score }
 import ./camp { Direction }
 import ./cook
 import ./planner
+import ./staging
 
 with Env = FakeEnv.new(),
   Log = FakeLog.new(),
@@ -98,15 +99,14 @@ test "quitting a climb prints every day up to the one on the screen" {
     """)
 }
 
-// Schedules keys that throw things off until the day's card comes, and then `n`. Returns a time
-// just after that.
-fn wreck_day_and_go_on(start: Duration) -> Duration {
+// Schedules the keys that wreck a day, and then `n`. Returns a time just after that.
+fn type_a_wrecked_day(start: Duration) -> Duration {
   Stdin.after(start, " ")
   var time = start + 25ms
-  for key in ["l", "j", "h", "k", "l", "j"] {
-    Stdin.after(time, key.repeat(30))
-    time += 5s
-  }
+  staging.wreck_breakfast((keys, seconds) => {
+    Stdin.after(time, keys)
+    time += 1s * seconds
+  })
 
   Stdin.after(time, "n")
   time + 1s
@@ -117,9 +117,9 @@ test "Ctrl-C prints each finished climb, oldest first, and then the one on the s
   run_as_written()
   Env.arguments = ["--climb", "15"]
   var time = 1s
-  for _ in 0..10 { time = wreck_day_and_go_on(time) }
+  for _ in 0..10 { time = type_a_wrecked_day(time) }
   Stdin.after(time, "l r")
-  Stdin.after(wreck_day_and_go_on(time + 1s), "\x03")
+  Stdin.after(type_a_wrecked_day(time + 1s), "\x03")
   expect main() == 130
   expect Stdout.out.ends_with("""
     Climb 15

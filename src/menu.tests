@@ -1,11 +1,4 @@
-import random
-import ./partner { Partner }
-
-// Sam's head is at (-26, 0).
-fn camp_with(things: [(Kind, Int, Int)]) -> Camp {
-  items = things.map(((kind, x, y)) => Item.new(kind, from_cm(x, y)))
-  Camp.with_items(items, Partner.new(random.new(1)))
-}
+import ./staging { camp_with }
 
 fn order_after(course: Course, edit world: Camp, ticks: Int) -> Order {
   var order = Order.new(course)

@@ -47,20 +47,20 @@ test "Sam makes every kind of move, and each goes the way that it says" {
 }
 
 // Plays one rest, warning and move. Returns the ticks that the first two took, and the move.
-fn Partner.time_next_move(edit self) -> (Int, Int, Plan?) {
+pub fn time_next_move(edit sam: Partner) -> (Int, Int, Plan?) {
   var rest = 0, warning = 0
-  while @activity is :resting(_) {
-    @tick()
+  while sam.plan() is none {
+    sam.tick()
     rest += 1
   }
 
-  plan = @plan()
-  while @activity is :stirring(_, _) {
-    @tick()
+  plan = sam.plan()
+  while sam.activity is :stirring(_, _) {
+    sam.tick()
     warning += 1
   }
 
-  while @activity is :moving(_) { @tick() }
+  while sam.activity is :moving(_) { sam.tick() }
   (rest, warning, plan)
 }
 
@@ -68,8 +68,8 @@ test "a restless Sam makes the same moves after shorter rests, of a second at le
   pace = Pace { seconds_less_rest: each(0..5), warning_seconds: each(1, 2) }
   var calm = Partner.new(random.new(seed)), restless = Partner.new(random.new(seed), pace)
   for _ in 0..10 {
-    (usual_rest, _, usual_plan) = calm.time_next_move()
-    (rest, warning, plan) = restless.time_next_move()
+    (usual_rest, _, usual_plan) = time_next_move(edit calm)
+    (rest, warning, plan) = time_next_move(edit restless)
     expect rest == max(usual_rest - 20 * pace.seconds_less_rest, 20)
     expect warning == 20 * pace.warning_seconds and plan == usual_plan
   }

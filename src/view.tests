@@ -144,15 +144,9 @@ test "the gauges show which grips the slope has overcome" {
   }
 }
 
-fn after_a_disaster() -> Player {
-  var player = Player.new(1)
-  player.press("l".repeat(20) + "j".repeat(20))
-  player.wait(8 * ticks_per_second)
-  player
-}
-
 test "the score card lists what was served and dropped" {
-  var player = after_a_disaster()
+  var player = Player.new(1)
+  player.wreck_breakfast()
   player.press("lj \t")
   for line in ["Morning 1: breakfast is over", "Served 0 of 4: nothing", ": orange, ", "ravens"] {
     expect player.screen().contains(line)
@@ -189,7 +183,8 @@ test "the tally, the menu and the score card all show what the cook served and d
 
 test "from the score card, r plays the same morning and n the next" {
   (key, morning) = each(("r", 1), ("n", 2))
-  var player = after_a_disaster(), fresh = Player.new(u32(morning))
+  var player = Player.new(1), fresh = Player.new(u32(morning))
+  player.wreck_breakfast()
   player.press(key)
   expect player.state.outing == :morning(u32(morning)) and player.screen() == fresh.screen()
 }
@@ -247,10 +242,10 @@ test "the menu says to keep an item where it is just when that helps, and else w
 
 // Throws things off until the day's card comes.
 fn Player.wreck_breakfast(edit self) {
-  for keys in ["l", "j", "h", "k", "l", "j"] {
-    @press(keys.repeat(30))
-    @state.wait(5 * ticks_per_second)
-  }
+  staging.wreck_breakfast((keys, seconds) => {
+    @press(keys)
+    @state.wait(seconds * ticks_per_second)
+  })
 
   expect @state.play.phase is :finished
 }
