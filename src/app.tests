@@ -116,7 +116,7 @@ test "in any climb, each dawn and the score agree with a plain ledger" (number: 
 
     ledger.aboard =
       app.play.game.world.items.filter(thing => thing.state is :aboard(_)).map(thing => thing.kind)
-    if app.play.game.orders[1].is_served() { ledger.teas += 1 }
+    if app.play.game.order(:tea).is_served() { ledger.teas += 1 }
     ledger.scores.push(app.play.game.score())
     expect app.trip().scores(app.play.game.score()) == ledger.scores
     if day < 5 { app.next_day() }

@@ -74,12 +74,18 @@ pub fn Breakfast.new(morning: u32, dawn: Dawn = Dawn {}) -> Breakfast {
   Breakfast { world: Camp.new(morning, dawn), orders }
 }
 
+pub fn Breakfast.order(self, course: Course) -> read Order {
+  claim result.course == course
+
+  @orders[Int(course)]
+}
+
 // This holds of any breakfast, however often it has started over.
 pub proof fn oranges_takes_just_two(game: Breakfast) {
   claim menu.count_eaten(game.world.items, :orange) <= 2
   claim game.score().served.has(:fruit) == (menu.count_eaten(game.world.items, :orange) == 2)
 
-  prove menu.count_eaten(game.world.items, :orange) == game.orders[0].steps_done
+  prove menu.count_eaten(game.world.items, :orange) == game.order(:fruit).steps_done
 }
 
 pub spec fn Breakfast.has_more_to_serve(self) -> Bool {

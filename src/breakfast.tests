@@ -85,7 +85,7 @@ test "Tea can still be served after the water has fallen" {
   var game = game_with([(:water, 60, -30), (:mug, 113, -60)])
   for _ in 0..20 { game.shuffle(:right) }
   while game.score().dropped.is_empty() { game.tick() }
-  expect game.score().dropped == [Kind.water] and game.orders[1].ticks_at_goal == 0
+  expect game.score().dropped == [Kind.water] and game.order(:tea).ticks_at_goal == 0
   expect finished_by_cook(game).score() == Score { served: [:tea], dropped: [:water] }
 }
 
@@ -124,21 +124,21 @@ test "starting over keeps an eaten orange's step, however many are left" {
   var game = game_with(things[..oranges])
   first = game.world
   game.tick()
-  expect game.orders[0].steps_done == 1
+  expect game.order(:fruit).steps_done == 1
 
   game.start_over(first)
-  expect game.outcome().eaten == [:orange] and game.orders[0].status(game.world) is :open
-  expect game.orders[0].steps_done == 1
+  expect game.outcome().eaten == [:orange] and game.order(:fruit).status(game.world) is :open
+  expect game.order(:fruit).steps_done == 1
 }
 
 test "starting over empties the mug and cools the pan, whether they're half done or done" {
   var game = game_with([(:mug, 28, -42), (:pan, 85, 38), (:egg, 0, 50)])
-  (first, orders) = (game.world, game.orders)
+  first = game
   game.wait(each(15, 30))
-  expect game.orders[1] != orders[1] and game.orders[3] != orders[3]
+  expect game.order(:tea) != first.order(:tea) and game.order(:fry_up) != first.order(:fry_up)
 
-  game.start_over(first)
-  expect game.orders == orders
+  game.start_over(first.world)
+  expect game.orders == first.orders
 }
 
 test "nothing changes once breakfast is over" {

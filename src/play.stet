@@ -4,7 +4,7 @@ import ./breakfast { Breakfast }
 import ./camp { Direction }
 import ./cot { ticks_per_second }
 import ./item { Kind, Motion }
-import ./menu { Step }
+import ./menu { Course, Step }
 import ./news { News, news_ticks }
 import ./shape { Shape }
 
@@ -22,7 +22,7 @@ pub data Fall { kind: Kind, motion: Motion, age: Size = 0 }
 pub type Play {
   pub readonly game: Breakfast,
   pub readonly phase: Phase = :waiting,
-  pub readonly selected: Size = 0,  // the order whose item and goal are marked
+  pub readonly selected: Course = :fruit,  // the one whose item and goal are marked
   pub readonly news: News? = none,
   pub readonly falls: List<Fall> = [],
 }
@@ -55,17 +55,17 @@ pub fn Play.toggle_pause(edit self) {
 
 // Selects the next course that can still be served, if there is one.
 pub fn Play.select_next(edit self) {
-  for distance in 1..=@game.orders.size {
-    index = (@selected + distance) % @game.orders.size
-    if @game.orders[index].status(@game.world) is :open {
-      @selected = index
+  for distance in 1..=Course.all.size {
+    course = Course.all[(Int(@selected) + distance) % Course.all.size]
+    if @game.order(course).status(@game.world) is :open {
+      @selected = course
       return
     }
   }
 }
 
 pub fn Play.selected_step(self) -> Step? {
-  order = @game.orders[@selected]
+  order = @game.order(@selected)
   if order.status(@game.world) is :open { order.next_step() } else { none }
 }
 

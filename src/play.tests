@@ -1,6 +1,5 @@
 import ./app { App }
 import ./cook { Playable }
-import ./menu { Course }
 import ./staging { after_days, day_with }
 
 test "time stands still before the first move, and during a pause" {
@@ -17,7 +16,7 @@ test "time stands still before the first move, and during a pause" {
 
 test "the selection goes round the courses" {
   var app = App.new(1)
-  for expected in [1, 2, 3, 0] {
+  for expected in [Course.tea, :toast, :fry_up, :fruit] {
     app.select_next()
     expect app.play.selected == expected
   }
@@ -64,7 +63,7 @@ test "play goes on with three courses off the menu, until the fourth is too" {
 test "with one orange out, Tea is selected, and Sam doesn't eat the orange" {
   careless = day_with([:fruit], [:orange])
   var app = App.at_dawn(after_days(42, [careless, careless, careless, day_with([:fruit])]))
-  expect app.play.selected == 1
+  expect app.play.selected is :tea
 
   step = Course.fruit.steps()[0]
   while not step.is_met_in(app.play.game.world) {
@@ -73,5 +72,5 @@ test "with one orange out, Tea is selected, and Sam doesn't eat the orange" {
   }
 
   app.wait(ticks_per_second)
-  expect app.play.game.outcome().eaten.is_empty() and app.play.game.orders[0].steps_done == 0
+  expect app.play.game.outcome().eaten.is_empty() and app.play.game.order(:fruit).steps_done == 0
 }

@@ -3,7 +3,7 @@ import extra/tui { Frame, Style }
 import ./breakfast { Breakfast }
 import ./camp { Camp }
 import ./cot { half_length, half_width, ticks_per_second }
-import ./menu { Course, kettle_spot, stove_spot }
+import ./menu { kettle_spot, stove_spot }
 import ./partner { Move, Partner }
 import ./picture { Picture, Point }
 import ./play { Fall, Play }
@@ -137,7 +137,7 @@ fn draw_straps(edit canvas: Picture, camera: Stage) {
 
 fn is_pouring(state: Play) -> Bool {
   // It's just when the rules are filling the mug.
-  spec tea = state.game.orders[Int(Course.tea)]
+  spec tea = state.game.order(:tea)
   claim result
     == (tea.can_be_served(state.game.world.items)
       and tea.steps_done == 0

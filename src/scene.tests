@@ -2,6 +2,7 @@ import ./app { App }
 import ./camp { Direction }
 import ./cook { Playable }
 import ./item { Kind }
+import ./menu { Course }
 import ./staging { after_days, day_with }
 
 fn picture_of(state: App) -> Frame {
@@ -189,7 +190,7 @@ test "after the water has fallen, the kettle still fills that day's mug, and the
     state.tick()
   }
 
-  while state.play.game.orders[1].steps_done == 0 {
+  while state.play.game.order(:tea).steps_done == 0 {
     expect state.play.game.ticks < 30 * ticks_per_second
     if has_stream(picture_of(state)) { ticks_with_stream += 1 }
     steer_mug_for_a_tick(edit state)
@@ -211,7 +212,7 @@ test "on any day, the picture has a stream just while the mug is filling" (numbe
   state.toggle_pause()
   for _ in 0..30 {
     // The mug is filling if it isn't full, and the rules would give the Tea credit for it now.
-    tea = state.play.game.orders[1]
+    tea = state.play.game.order(:tea)
     var later = copy tea, world = copy state.play.game.world
     later.advance(edit world)
     expect has_stream(picture_of(state)) == (tea.steps_done == 0 and later != tea)

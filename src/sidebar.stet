@@ -100,12 +100,12 @@ fn shortage(kind: Kind, aboard: Size) -> Text {
 fn course_list(state: App) {
   world = state.play.game.world
   ui.separator()
-  for index, order in state.play.game.orders {
+  for order in state.play.game.orders {
     title = order.course.title
     match order.status(world) {
       :served => course_entry("✓ {title}", "served", Style { color: :green })
       :spoiled => course_entry("✗ {title}", "off the menu", Style { color: :red })
-      :open if index == state.play.selected =>
+      :open if order.course == state.play.selected =>
         course_entry("▶ {title}", progress(order, world), bold)
       :open => course_entry("  {title}", progress(order, world), dim)
     }

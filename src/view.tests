@@ -67,7 +67,7 @@ test "the clock runs from the first key, and Space stops it" {
 test "Tab selects the next course" {
   var player = Player.new(1)
   player.press(" \t")
-  expect player.state.play.selected == 1 and player.screen().contains("▶ Tea")
+  expect player.state.play.selected is :tea and player.screen().contains("▶ Tea")
 }
 
 test "the player is warned before Sam moves" {
@@ -199,7 +199,7 @@ test "the best verdict takes every course and no drops" {
 fn Player.cook_until_started(edit self, course: Course) {
   @press(" ")
   for _ in 0..120 * ticks_per_second / cook.ticks_per_key {
-    if @game().orders[Int(course)].ticks_at_goal > 0 { return }
+    if @game().order(course).ticks_at_goal > 0 { return }
     cook.take_turn(edit @state)
   }
 }
@@ -211,7 +211,7 @@ test "once the mug has slid out from under the kettle, the menu asks for it back
 
   player.press("k".repeat(10))
   player.wait(2 * ticks_per_second)
-  expect player.game().orders[1].steps_done == 0
+  expect player.game().order(:tea).steps_done == 0
   expect player.screen().contains("mug under the kettle") and not player.screen().contains("keep")
 }
 
@@ -473,9 +473,9 @@ test "whatever is pressed, quitting prints each finished climb once and in order
 // Presses the cook's keys for this course until `is_done`, and returns the screen after each.
 fn Player.cook_until(edit self, course: Course, is_done: fn(Order) -> Bool) -> List<Text> {
   var screens = List<Text>()
-  while not is_done(@game().orders[Int(course)]) {
+  while not is_done(@game().order(course)) {
     expect @game().ticks < 60 * ticks_per_second
-    step = @game().orders[Int(course)].next_step() else panic("it's been served")
+    step = @game().order(course).next_step() else panic("it's been served")
     cook.steer_if_due(edit @state, step)
     @wait(1)
     screens.push(@screen())
