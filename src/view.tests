@@ -1,47 +1,11 @@
-// A Session runs the view with no terminal.
 import random
-import ./breakfast { Breakfast }
 import ./cook { Playable }
-import ./menu { Order }
-import ./planner
+import ./player { Player }
 import ./report
 import ./scene { has_stream }
 import ./staging { after_days, day_with }
 import ./vector { zero }
 import ./item { Kind }
-
-type Player { state: App, session: ui.Session }
-
-fn Player.new(morning: u32, size: (Int, Int) = (80, 24)) -> Player {
-  Player { state: App.new(morning), session: ui.Session.new(size) }
-}
-
-fn Player.on(take trip: Climb) -> Player {
-  Player { state: App.at_dawn(trip), session: ui.Session.new((80, 24)) }
-}
-
-fn Player.frame(edit self, has_colors: Bool = true) -> tui.Frame {
-  @session.render((edit provider) => with ui.View = edit provider { show(edit @state, has_colors) })
-}
-
-fn Player.screen(edit self, has_colors: Bool = true) -> Text { @frame(has_colors).text() }
-
-fn Player.game(self) -> read Breakfast { @state.play.game }
-
-// What quitting now would print.
-fn Player.printout(self) -> Text { report.on_quitting(@state) }
-
-fn Player.press(edit self, keys: Str) {
-  @session.send_keys(keys)
-  _ = @screen()
-}
-
-fn Player.wait(edit self, ticks: Int) {
-  for _ in 0..ticks {
-    @session.advance(50ms)
-    _ = @screen()
-  }
-}
 
 test "each arrow, and its letter, shuffles one stride" {
   (keys, x, y) = each(("\x1b[Dh", -1, 0), ("\x1b[Cl", 1, 0), ("\x1b[Ak", 0, -1), ("\x1b[Bj", 0, 1))
@@ -195,18 +159,9 @@ test "the best verdict takes every course and no drops" {
   expect verdict(Score { served: [:tea], dropped: [:pan] }).contains("any more")
 }
 
-// Plays until the mug starts to fill or the pan to heat, or for two minutes if it never does.
-fn Player.cook_until_started(edit self, course: Course) {
-  @press(" ")
-  for _ in 0..120 * ticks_per_second / cook.ticks_per_key {
-    if @game().order(course).ticks_at_goal > 0 { return }
-    cook.take_turn(edit @state)
-  }
-}
-
 test "once the mug has slid out from under the kettle, the menu asks for it back" {
   var player = Player.new(0)
-  player.cook_until_started(:tea)
+  player.cook_up_to(:tea)
   expect player.screen().contains("keep mug there")
 
   player.press("k".repeat(10))
@@ -220,7 +175,7 @@ test "the menu says to keep an item where it is just when that helps, and else w
   lurch: Direction,
 ) {
   var player = Player.new(morning)
-  player.cook_until_started(each(Course.tea, Course.fry_up))
+  player.cook_up_to(each(Course.tea, Course.fry_up))
   for _ in 0..3 {
     game = copy player.game()
     if game.is_over() { return }
@@ -237,24 +192,6 @@ test "the menu says to keep an item where it is just when that helps, and else w
 
     for _ in 0..10 { player.state.shuffle(lurch) }
     player.state.wait(ticks_per_second)
-  }
-}
-
-// Throws things off until the day's card comes.
-fn Player.wreck_breakfast(edit self) {
-  staging.wreck_breakfast((keys, seconds) => {
-    @press(keys)
-    @state.wait(seconds * ticks_per_second)
-  })
-
-  expect @state.play.phase is :finished
-}
-
-fn Player.expect_lines(edit self, lines: [Str]) {
-  for has_colors in [true, false] {
-    text = @screen(has_colors)
-    for line in lines { expect text.contains(line) }
-    expect not text.contains("…")
   }
 }
 
@@ -386,14 +323,6 @@ test "in a frost, the gauges follow the halved grips" {
   ])
 }
 
-// Plays the day on the screen until its card comes, with this score.
-fn Player.play_day(edit self, wish: Score) {
-  @press(" ")
-  for key in planner.keys_for(@game(), wish) { cook.press(edit @state, key) }
-  @wait(2 * ticks_per_second)
-  expect @state.play.phase is :finished and @game().score() == wish
-}
-
 test "all four courses can be served on every day of climb 42, frost and all, with no drops" {
   set_time_limit(120s)
   var player = Player.on(Climb.new(42))
@@ -470,32 +399,18 @@ test "whatever is pressed, quitting prints each finished climb once and in order
   }
 }
 
-// Presses the cook's keys for this course until `is_done`, and returns the screen after each.
-fn Player.cook_until(edit self, course: Course, is_done: fn(Order) -> Bool) -> List<Text> {
-  var screens = List<Text>()
-  while not is_done(@game().order(course)) {
-    expect @game().ticks < 60 * ticks_per_second
-    step = @game().order(course).next_step() else panic("it's been served")
-    cook.steer_if_due(edit @state, step)
-    @wait(1)
-    screens.push(@screen())
-  }
-
-  screens
-}
-
 test "after r in a pause with the mug half full, the morning looks and plays as a fresh one" {
   var player = Player.new(42), fresh = Player.new(42)
   player.press(" \t")
-  _ = player.cook_until(:tea, order => order.ticks_at_goal == 15)
+  _ = player.steer_and_record(:tea, order => order.ticks_at_goal == 15)
   player.expect_lines(["keep mug there: 50%"])
   player.press(" r")
   for has_colors in [true, false] { expect player.screen(has_colors) == fresh.screen(has_colors) }
 
   player.press(" ")
   fresh.press(" ")
-  screens = player.cook_until(:tea, order => order.steps_done == 1)
-  expect screens == fresh.cook_until(:tea, order => order.steps_done == 1)
+  screens = player.steer_and_record(:tea, order => order.steps_done == 1)
+  expect screens == fresh.steer_and_record(:tea, order => order.steps_done == 1)
   expect player.game().world.items == fresh.game().world.items
 
   // The thirtieth tick under the kettle fills the mug.
@@ -624,20 +539,20 @@ test "after starting over, the waiting screen goes by what's still aboard, and i
 }
 
 // In morning 3, three steps toward the front roll an orange to Sam.
-fn Player.feed_sam_and_start_over(edit self) {
-  @press("jjj")
-  while @game().outcome().eaten.is_empty() {
-    expect @game().ticks < 4 * ticks_per_second
-    @wait(1)
+fn feed_sam_and_start_over(edit player: Player) {
+  player.press("jjj")
+  while player.game().outcome().eaten.is_empty() {
+    expect player.game().ticks < 4 * ticks_per_second
+    player.wait(1)
   }
 
-  @expect_lines(["0:03", "one more to Sam"])
-  @press(" r")
+  player.expect_lines(["0:03", "one more to Sam"])
+  player.press(" r")
 }
 
 test "in a climb, Sam's orange still counts after starting over, so one can fall" {
   var player = Player.on(Climb.new(3))
-  player.feed_sam_and_start_over()
+  feed_sam_and_start_over(edit player)
   player.press("llllll")
   player.expect_lines(["▶ Oranges", "one more to Sam"])
 
@@ -655,9 +570,9 @@ test "in a climb, Sam's orange still counts after starting over, so one can fall
 
 test "however often a day starts over, Oranges takes two, and the third is there the next day" {
   var player = Player.on(Climb.new(3))
-  player.feed_sam_and_start_over()
+  feed_sam_and_start_over(edit player)
   player.press("  r  r ")
-  _ = player.cook_until(:fruit, order => order.is_served())
+  _ = player.steer_and_record(:fruit, order => order.is_served())
   expect player.game().outcome().eaten == [Kind.orange, :orange]
   expect player.game().score() == Score { served: [:fruit], dropped: [] }
 
@@ -671,7 +586,7 @@ test "however often a day starts over, Oranges takes two, and the third is there
 
 test "in a single morning, starting over brings Sam's orange back, and it no longer counts" {
   var player = Player.new(3)
-  player.feed_sam_and_start_over()
+  feed_sam_and_start_over(edit player)
   expect player.game().world.items == App.new(3).play.game.world.items
   player.press(" ")
   player.expect_lines(["▶ Oranges", "orange to Sam's head"])
