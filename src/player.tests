@@ -22,6 +22,20 @@ pub fn Player.on(take trip: Climb) -> Player {
   Player { state: App.at_dawn(trip), session: ui.Session.new((80, 24)) }
 }
 
+// In climb 56, eight steps toward the front throw off an egg, an orange and then the jam. This
+// player has then started the day over.
+pub fn Player.after_losing_the_jam() -> Player {
+  var player = Player.on(Climb.new(56))
+  player.press("\x1b[B".repeat(8))
+  while not player.screen().contains("The jam is about to be spread very thin.") {
+    expect player.game().ticks < 20 * ticks_per_second
+    player.wait(1)
+  }
+
+  player.press(" r")
+  player
+}
+
 pub fn Player.frame(edit self, has_colors: Bool = true) -> tui.Frame {
   @session.render((edit provider) => with ui.View = edit provider {
     view.show(edit @state, has_colors)

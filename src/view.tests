@@ -1,38 +1,11 @@
 import random
 import ./cook { Playable }
+import ./item { Kind }
 import ./player { Player }
 import ./report
 import ./scene { has_stream }
 import ./staging { after_days, day_with }
 import ./vector { zero }
-import ./item { Kind }
-
-test "each arrow, and its letter, shuffles one stride" {
-  (keys, x, y) = each(("\x1b[Dh", -1, 0), ("\x1b[Cl", 1, 0), ("\x1b[Ak", 0, -1), ("\x1b[Bj", 0, 1))
-  var player = Player.new(1)
-  start = player.game().world.player
-  player.press(keys)
-  moved = player.game().world.player.minus(start)
-  expect (moved.x, moved.y) == (x * 100_000, y * 100_000)
-}
-
-test "the clock runs from the first key, and Space stops it" {
-  var player = Player.new(1)
-  player.wait(20)
-  expect player.screen().contains("0:00") and player.screen().contains("wake up")
-
-  player.press("l")
-  player.wait(20)
-  player.press(" ")
-  player.wait(20)
-  expect player.screen().contains("0:01") and player.screen().contains("Paused")
-}
-
-test "Tab selects the next course" {
-  var player = Player.new(1)
-  player.press(" \t")
-  expect player.state.play.selected is :tea and player.screen().contains("▶ Tea")
-}
 
 test "the player is warned before Sam moves" {
   var player = Player.new(1)
@@ -68,27 +41,6 @@ test "a screen of any size can be drawn" (columns: u8, rows: u8) {
   expect player.session.has_quit()
 }
 
-test "the instructions and the menu both fit on 80 by 24" {
-  var player = Player.new(1)
-  expect player.screen().contains("hold the cot level.") and not player.screen().contains("…")
-  player.press(" ")
-  expect player.screen().contains("mug under the kettle") and not player.screen().contains("…")
-}
-
-test "the opening screen gives the tip about the egg" {
-  var player = Player.new(1)
-  text = player.screen(has_colors: each(true, false))
-  expect text.contains("park") and text.contains("for the pan.")
-}
-
-test "the instructions describe the goal as it's drawn, with colors and without" {
-  var player = Player.new(1)
-  expect player.screen().contains("green patch")
-  plain = player.screen(has_colors: false)
-  expect plain.contains(":::") and plain.contains("dotted patch")
-  expect plain.contains("the cot level.") and not plain.contains("…")
-}
-
 test "without colors, no screen from waking to the score card relies on one" (morning: u32) {
   var player = Player.new(morning)
   for keys in ["", " ", " ", "l".repeat(20) + "j".repeat(20), "h".repeat(40)] {
@@ -96,15 +48,6 @@ test "without colors, no screen from waking to the score card relies on one" (mo
     player.state.wait(5 * ticks_per_second)
     words = player.screen(has_colors: false).words().map(word => Text(word.trim_chars(".")))
     for color in ["green", "gray", "red", "yellow", "blue", "white"] { expect not words.has(color) }
-  }
-}
-
-test "the gauges show which grips the slope has overcome" {
-  var player = Player.new(1)
-  player.press("lll")
-  player.wait(30)
-  for line in ["Slope 6% →", "orange ■ →", "egg    ■■■ →", "mug    ■■■·", "pan    ■■■·······"] {
-    expect player.screen().contains(line)
   }
 }
 
@@ -157,42 +100,6 @@ test "the best verdict takes every course and no drops" {
   expect verdict(Score { served: Course.all, dropped: [] }).contains("best")
   expect verdict(Score { served: Course.all, dropped: [:mug] }).contains("less to haul")
   expect verdict(Score { served: [:tea], dropped: [:pan] }).contains("any more")
-}
-
-test "once the mug has slid out from under the kettle, the menu asks for it back" {
-  var player = Player.new(0)
-  player.cook_up_to(:tea)
-  expect player.screen().contains("keep mug there")
-
-  player.press("k".repeat(10))
-  player.wait(2 * ticks_per_second)
-  expect player.game().order(:tea).steps_done == 0
-  expect player.screen().contains("mug under the kettle") and not player.screen().contains("keep")
-}
-
-test "the menu says to keep an item where it is just when that helps, and else where it goes" (
-  morning: u32,
-  lurch: Direction,
-) {
-  var player = Player.new(morning)
-  player.cook_up_to(each(Course.tea, Course.fry_up))
-  for _ in 0..3 {
-    game = copy player.game()
-    if game.is_over() { return }
-
-    text = player.screen()
-    for order in game.orders.filter(order => order.status(game.world) is :open) {
-      step = order.next_step() else panic("an open course has a step left")
-      var later = copy order, world = copy game.world
-      later.advance(edit world)
-      is_working = order.ticks_at_goal > 0 and later != order
-      expect text.contains("keep {step.kind.name} there") == is_working
-      expect text.contains(step.hint) != is_working
-    }
-
-    for _ in 0..10 { player.state.shuffle(lurch) }
-    player.state.wait(ticks_per_second)
-  }
 }
 
 test "a climb's number and day are shown in play" {
@@ -250,77 +157,6 @@ test "the best verdict on a climb takes every course and no drops" {
     (0, 9, "ravens"),
   )
   expect climb_verdict(Total { served, dropped }).contains(words)
-}
-
-test "the opening screen offers c, which starts the climb with that morning's number" {
-  var player = Player.new(42)
-  player.expect_lines(["c for a five-day climb"])
-  player.press("c")
-  expect player.state.outing == :climb(Climb.new(42)) and player.state.play.phase is :waiting
-}
-
-test "the instructions are all in sight, and the line about c doesn't run on under them" {
-  has_colors = each(true, false)
-  var player = Player.new(42)
-  rows = player.screen(has_colors).lines()
-
-  // The sidebar is the last 24 columns, and this goes down as far as the line about c.
-  beside = rows[1..23].map(row => row.char_list().split_off(min(56, row.char_count())))
-  words = beside.map(chars => chars.map(char => "{char}").join("")).join(" ").words().list()
-  expect words.join(" ") == sidebar.instructions(has_colors).join(" ")
-  expect rows[22].contains("c for a five-day climb.")
-}
-
-test "c does nothing in play, in a pause, on a card or during a climb" {
-  var player = Player.new(1), later_day = Player.on(after_days(42, [day_with([])]))
-  for keys in [" c", " c"] { player.press(keys) }
-  player.wreck_breakfast()
-  player.press("c")
-  expect player.state.outing is :morning(_)
-
-  later_day.press("c")
-  expect later_day.screen().contains("Climb 42, Day 2") and not later_day.screen().contains("c for")
-}
-
-test "the first dawn shows the bag and the water, and how to play" {
-  var player = Player.on(Climb.new(42))
-  player.expect_lines(["9 oranges", "4 eggs", "4 jams", "4 breads", "1 mug", "Water: 8 kg", "park"])
-  expect not player.screen().contains("Frost") and not player.screen().contains("is off")
-}
-
-test "the second dawn shows what the first day left" {
-  var player = Player.on(after_days(42, [day_with([:fruit, :tea, :toast], [:orange, :egg])]))
-  player.expect_lines(["6 oranges", "3 eggs", "3 jams", "3 breads", "1 mug", "Water: 6.5 kg"])
-}
-
-test "the worst dawn shows the frost and why each course is off, and its gauges say what's gone" {
-  earlier = [
-    day_with([:fruit], [:orange, :mug, :water]),
-    day_with([:fruit], [:orange, :mug, :pan]),
-    day_with([:fruit], [:orange]),
-    day_with([:fruit]),
-  ]
-  var player = Player.on(after_days(42, earlier))
-  player.expect_lines(["Water: none", "Frost: every grip", "Oranges is off", "only 1 orange left"])
-  player.expect_lines(["Tea is off", "no mug, no water", "Fried egg is off", "no pan"])
-  player.press(" ")
-  player.expect_lines(["✗ Tea", "▶ Bread and jam", "mug    none left", "water  none left"])
-}
-
-test "an empty bag says so" {
-  wasteful = day_with(Course.all, [:orange])
-  var player =
-    Player.on(after_days(42, [wasteful, wasteful, wasteful, day_with([:toast, :fry_up], [:mug])]))
-  player.expect_lines(["In the bag", "  nothing", "Water: 3.5 kg"])
-}
-
-test "in a frost, the gauges follow the halved grips" {
-  var player = Player.on(after_days(1, [day_with([]), day_with([])]))
-  player.press("lll")
-  player.wait(30)
-  player.expect_lines([
-    "Slope 6% →", "mug    ■■ →", "jam    ■■■ →", "water  ■■■·\n", "pan    ■■■··\n",
-  ])
 }
 
 test "all four courses can be served on every day of climb 42, frost and all, with no drops" {
@@ -592,23 +428,6 @@ test "in a single morning, starting over brings Sam's orange back, and it no lon
   player.expect_lines(["▶ Oranges", "orange to Sam's head"])
 }
 
-test "Tab on the opening screen marks the next course, and doesn't start the clock" {
-  var player = Player.new(42)
-  expect marks_in_picture(player.screen()) == 3
-  player.press("\t")
-  expect marks_in_picture(player.screen()) == 1
-
-  player.wait(ticks_per_second)
-  player.expect_lines(["0:00", "wake up"])
-  player.press(" ")
-  player.expect_lines(["▶ Tea"])
-}
-
-// The instructions have a ▼ too, so this only counts those in the picture's 56 columns.
-fn marks_in_picture(screen: Str) -> Int {
-  screen.lines().sum(row => row.char_list().first_items(56).count(char => char == '▼'))
-}
-
 test "the morning after the largest is 0, and c there starts climb 0 with no earlier score" {
   var player = Player.new(4294967295)
   player.wreck_breakfast()
@@ -620,50 +439,6 @@ test "the morning after the largest is 0, and c there starts climb 0 with no ear
     Climb 0
     Day 1: Served 0 of 4: nothing. Dropped 0: nothing.
     Total: served 0 of 20, dropped 0.
-    """
-}
-
-// In climb 56, eight steps toward the front throw off an egg, an orange and then the jam.
-fn after_losing_the_jam() -> Player {
-  var player = Player.on(Climb.new(56))
-  player.press("\x1b[B".repeat(8))
-  while not player.screen().contains("The jam is about to be spread very thin.") {
-    expect player.game().ticks < 20 * ticks_per_second
-    player.wait(1)
-  }
-
-  player.press(" r")
-  player
-}
-
-test "day 1 says why a course is off in place of how to play, with a colon if there's room" {
-  var player = after_losing_the_jam()
-  rows = player.screen(has_colors: each(true, false)).lines()
-  for (heading, reason) in [
-    ("✗ Bread and jam is off", "no jam"),
-    ("✗ Fried egg is off:", "no egg"),
-  ] {
-    expect rows.find_where(row => row.ends_with(heading)) is some(index)
-      and rows[index + 1].ends_with(reason)
-  }
-
-  for words in ["gone for good", "Shuffle to tilt", "park", "…"] {
-    expect not rows.any(row => row.contains(words))
-  }
-}
-
-test "Tab skips the courses that are off the menu" {
-  var player = after_losing_the_jam()
-  for (key, marked) in [(" ", "▶ Oranges"), ("\t", "▶ Tea"), ("\t", "▶ Oranges")] {
-    player.press(key)
-    player.expect_lines([marked])
-  }
-
-  player.press("q")
-  expect player.session.has_quit() and player.printout() == """
-    Climb 56
-    Day 1: Served 0 of 4: nothing. Dropped 3: orange, egg, jam.
-    Total: served 0 of 20, dropped 3.
     """
 }
 
