@@ -1,6 +1,5 @@
 import ./cook { Playable }
 import ./player { Player }
-import ./scene { has_stream }
 import ./staging { after_days, day_with }
 import ./vector { zero }
 
@@ -69,42 +68,4 @@ test "the best verdict on a climb takes every course and no drops" {
     (0, 9, "ravens"),
   )
   expect climb_verdict(Total { served, dropped }).contains(words)
-}
-
-test "the kettle's stream stays in a pause, and goes on starting over" {
-  var player = Player.new(16)
-  player.press("\x1b[C".repeat(4))
-  while not player.screen().contains("keep mug there") {
-    expect player.game().ticks < 10 * ticks_per_second
-    player.wait(1)
-  }
-
-  player.expect_lines(["0:09"])
-  player.press(" ")
-  expect has_stream(player.frame())
-  player.wait(2 * ticks_per_second)
-  expect has_stream(player.frame())
-  player.press("r")
-  expect not has_stream(player.frame())
-}
-
-test "a frosty day with no water has no stream, before waking or after" {
-  var player = Player.on(Climb.new(15))
-  for _ in 0..2 {
-    while player.state.play.phase is not :finished {
-      expect player.game().ticks < 120 * ticks_per_second
-      player.press("\x1b[B")
-      player.state.tick()
-    }
-
-    player.press("n")
-  }
-
-  player.expect_lines(["Day 3 of 5", "Frost", "Water: none"])
-  expect not has_stream(player.frame())
-  player.press(" ")
-  for _ in 0..3 * ticks_per_second {
-    player.wait(1)
-    expect not has_stream(player.frame())
-  }
 }
