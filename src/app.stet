@@ -9,6 +9,9 @@ import ./play { Play }
 // A single morning, by its number, or a climb as far as the day that's on the screen.
 pub type Outing = morning(u32) | climb(Climb)
 
+// The score card that ends a breakfast. A climb's fifth day has the card for the whole climb.
+pub type Card = morning(u32) | day(Climb) | climb(Climb)
+
 // A climb that was left on its fifth card, with the score of its fifth day.
 pub data PastClimb { trip: Climb, last_score: Score }
 
@@ -21,29 +24,29 @@ pub type App {
   claim if @outing is :climb(trip) { is_day_of(trip, @play.game) }
 
   // No past climb is forgotten, and a single morning has none.
-  claim every pub method except [next_climb] { @past_climbs == old @past_climbs }
+  claim every pub method except [go_on, play_again] { @past_climbs == old @past_climbs }
   claim if @outing is :morning(_) { @past_climbs.is_empty() }
 
   // During breakfast, a single morning keeps its number, nothing leaves the bag, and no earlier
   // day's score changes.
-  claim every pub method except [next_day, next_climb] { @outing == old @outing }
+  claim every pub method except [start_climb, go_on, play_again] { @outing == old @outing }
 
   // Within a breakfast, only starting over turns the clock back, or makes the game wait for a key
   // again.
-  claim every pub method except [start_over, next_day, next_climb] {
+  claim every pub method except [start_over, start_climb, go_on, play_again] {
     @play.game.ticks >= old @play.game.ticks
       and (@play.phase is not :waiting or old @play.phase is :waiting)
   }
 
   // Apart from starting over, only a tick tilts the cot, moves an item or advances a course.
-  claim every pub method except [tick, start_over, next_day, next_climb] {
+  claim every pub method except [tick, start_over, start_climb, go_on, play_again] {
     @play.game.world.slope == old @play.game.world.slope
       and @play.game.world.items == old @play.game.world.items
       and @play.game.orders == old @play.game.orders
   }
 
   // Apart from starting over, no key delays the score card or takes it away.
-  claim every pub method except [tick, start_over, next_day, next_climb] {
+  claim every pub method except [tick, start_over, start_climb, go_on, play_again] {
     @play.news == old @play.news and (@play.phase is :finished) == (old @play.phase is :finished)
   }
 
@@ -144,7 +147,27 @@ pub fn App.start_over(edit self) {
   }
 }
 
-pub fn App.is_on_fifth_card(self) -> Bool {
+pub fn App.can_start_climb(self) -> Bool { @play.phase is :waiting and @outing is :morning(_) }
+
+// Leaves a single morning's opening screen for the climb with the same number.
+pub fn App.start_climb(edit self) {
+  claim if old @play.phase is not :waiting or old @outing is :climb(_) { identical(self, old self) }
+
+  if @can_start_climb() and @outing is :morning(morning) { @begin_day(Climb.new(morning)) }
+}
+
+// Returns none until the score card comes.
+pub fn App.card(self) -> Card? {
+  if @play.phase is not :finished { return none }
+
+  match @outing {
+    :morning(morning) => :morning(morning)
+    :climb(trip) if trip.is_last_day() => :climb(trip)
+    :climb(trip) => :day(trip)
+  }
+}
+
+pub spec fn App.is_on_fifth_card(self) -> Bool {
   @play.phase is :finished and @outing is :climb(trip) and trip.is_last_day()
 }
 
@@ -158,9 +181,35 @@ pub spec fn App.finished_climbs(self) -> [PastClimb] {
   }
 }
 
-pub fn App.next_day(edit self) {
-  require @play.phase is :finished and not @is_on_fifth_card()
+// Leaves the card for the next morning, day or climb.
+pub fn App.go_on(edit self) {
+  claim if old @play.phase is not :finished { identical(self, old self) }
+  claim @finished_climbs() == (old self).finished_climbs()
 
+  card = @card() else return
+  match card {
+    :morning(morning) => @begin_morning(morning +% 1)
+    :day(_) => @next_day()
+    :climb(trip) => @next_climb(trip.next_number())
+  }
+}
+
+// Leaves the card for the same morning or climb again. One day of a climb can't be replayed.
+pub fn App.play_again(edit self) {
+  claim if old @play.phase is not :finished { identical(self, old self) }
+  claim @finished_climbs() == (old self).finished_climbs()
+
+  card = @card() else return
+  match card {
+    :morning(morning) => @begin_morning(morning)
+    :day(_) => {}
+    :climb(trip) => @next_climb(trip.number)
+  }
+}
+
+fn App.next_day(edit self) {
+  require @card() is some(:day(_))
+  claim @past_climbs == old @past_climbs
   claim @outing is :climb(tomorrow)
     and identical(@play.game, Breakfast.new(tomorrow.morning(), tomorrow.dawn()))
 
@@ -178,8 +227,8 @@ pub fn App.next_day(edit self) {
 }
 
 // Leaves the fifth card for the first dawn of the climb with this number.
-pub fn App.next_climb(edit self, number: u32) {
-  require @is_on_fifth_card()
+fn App.next_climb(edit self, number: u32) {
+  require @card() is some(:climb(_))
   claim @outing == :climb(Climb.new(number))
   claim identical(@play.game, App.new_climb(number).play.game)
   claim @past_climbs == (old self).finished_climbs()

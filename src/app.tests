@@ -119,7 +119,7 @@ test "in any climb, each dawn and the score agree with a plain ledger" (number: 
     if app.play.game.order(:tea).is_served() { ledger.teas += 1 }
     ledger.scores.push(app.play.game.score())
     expect app.trip().scores(app.play.game.score()) == ledger.scores
-    if day < 5 { app.next_day() }
+    if day < 5 { app.go_on() }
   }
 }
 
@@ -139,4 +139,19 @@ test "however often a day starts over, Sam makes the same moves" (number: u32) {
 
     app.pause_and_start_over(dawn)
   }
+}
+
+test "only a card goes on or plays again, and a day's card doesn't play again" {
+  var app = App.new_climb(42)
+  while app.card() is none {
+    ticks = app.play.game.ticks
+    app.go_on()
+    app.play_again()
+    expect app.play.game.ticks == ticks and ticks < 60 * ticks_per_second
+    app.shuffle(:outward)
+    app.tick()
+  }
+
+  app.play_again()
+  expect app.card() == :day(Climb.new(42))
 }

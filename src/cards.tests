@@ -1,9 +1,5 @@
-import extra/term_ui as ui
-import ./breakfast { Score }
-import ./climb { Climb, Total }
 import ./cook
 import ./cot { ticks_per_second }
-import ./menu { Course }
 import ./player { Player }
 import ./staging { after_days, day_with }
 
@@ -68,6 +64,12 @@ test "the morning after the largest is 0, and c there starts climb 0 with no ear
     """
 }
 
+test "the best verdict takes every course and no drops" {
+  expect verdict(Score { served: Course.all, dropped: [] }).contains("best")
+  expect verdict(Score { served: Course.all, dropped: [:mug] }).contains("less to haul")
+  expect verdict(Score { served: [:tea], dropped: [:pan] }).contains("any more")
+}
+
 // A climb's cards
 
 test "a day's card has the totals so far, and goes on to the next day but never back" {
@@ -108,6 +110,17 @@ test "the fifth card sums up the climb, and r plays it again and n the one five 
 
   player.press(key)
   expect player.state.outing == :climb(Climb.new(u32(next))) and player.screen() == fresh.screen()
+}
+
+test "the best verdict on a climb takes every course and no drops" {
+  (served, dropped, words) = each(
+    (20, 0, "best"),
+    (20, 1, "less to carry"),
+    (19, 0, "a few meals"),
+    (9, 0, "hungry"),
+    (0, 9, "ravens"),
+  )
+  expect climb_verdict(Total { served, dropped }).contains(words)
 }
 
 test "all four courses can be served on every day of climb 42, frost and all, with no drops" {

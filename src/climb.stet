@@ -75,6 +75,11 @@ pub fn Climb.is_last_day(self) -> Bool { @day() == days }
 // The morning that gives today its places and Sam's moves.
 pub fn Climb.morning(self) -> u32 { @number +% u32(@earlier.size) }
 
+// The climb that begins with the morning after this one's last.
+pub fn Climb.next_number(self) -> u32 { @number +% u32(days) }
+
+pub fn Climb.title(self) -> Text { "Climb {@number}, Day {@day()} of {days}" }
+
 pub fn Climb.dawn(self) -> Dawn {
   // Tea never uses all the water, so only a fall leaves the kettle dry.
   claim 2000 <= result.conditions.water_grams <= 8000

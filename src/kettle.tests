@@ -70,7 +70,7 @@ test "on a day with no water, nothing pours into a mug that's under the kettle" 
   }
 
   expect state.play.game.score().dropped.has(:water)
-  state.next_day()
+  state.go_on()
   for _ in 0..4 { state.shuffle(:right) }
   state.wait(each(9, 18) * ticks_per_second)
   expect mug_to_kettle().is_met_in(state.play.game.world) and not has_stream(picture_of(state))

@@ -71,9 +71,6 @@ pub fn Player.expect_lines(edit self, lines: [Str]) {
   }
 }
 
-// The helpers below play for a while. All but the last tick the game directly, since drawing every
-// tick is slow.
-
 // Throws things off until the card comes.
 pub fn Player.wreck_breakfast(edit self) {
   staging.wreck_breakfast((keys, seconds) => {

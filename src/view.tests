@@ -3,12 +3,28 @@ import ./player { Player }
 import ./staging { after_days, day_with }
 import ./vector { zero }
 
+// The heading
+
+test "a climb's number and day are shown in play" {
+  var player = Player.on(after_days(4294967295, [day_with([])]))
+  player.press("l")
+  player.expect_lines(["Climb 4294967295, Day 2 of 5", "Served 0 of 4   Dropped 0"])
+}
+
+// The line of news and warnings
+
 test "the player is warned before Sam moves" {
   var player = Player.new(1)
   start = player.game().world.partner.position
   player.press(" ")
   player.state.wait(9 * ticks_per_second)
   expect player.screen().contains(": go ") and player.game().world.partner.position == start
+}
+
+test "each warning sends the player the other way from Sam" {
+  (move, arrow) =
+    each((Move.roll_in, "↓"), (Move.roll_out, "↑"), (Move.sit_up, "→"), (Move.lie_down, "←"))
+  expect warning(move).ends_with(arrow)
 }
 
 test "a pause offers r and says what a ! means, in full, beside any of Sam's warnings" {
@@ -25,11 +41,7 @@ test "a pause offers r and says what a ! means, in full, beside any of Sam's war
   player.expect_lines(["Paused. r starts over. A ! means too fast for the hem.  ", warning(move)])
 }
 
-test "each warning sends the player the other way from Sam" {
-  (move, arrow) =
-    each((Move.roll_in, "↓"), (Move.roll_out, "↑"), (Move.sit_up, "→"), (Move.lie_down, "←"))
-  expect warning(move).ends_with(arrow)
-}
+// The whole screen
 
 test "a screen of any size can be drawn" (columns: u8, rows: u8) {
   var player = Player.new(1, (Int(columns), Int(rows) / 4))
@@ -45,27 +57,4 @@ test "without colors, no screen from waking to the score card relies on one" (mo
     words = player.screen(has_colors: false).words().map(word => Text(word.trim_chars(".")))
     for color in ["green", "gray", "red", "yellow", "blue", "white"] { expect not words.has(color) }
   }
-}
-
-test "the best verdict takes every course and no drops" {
-  expect verdict(Score { served: Course.all, dropped: [] }).contains("best")
-  expect verdict(Score { served: Course.all, dropped: [:mug] }).contains("less to haul")
-  expect verdict(Score { served: [:tea], dropped: [:pan] }).contains("any more")
-}
-
-test "a climb's number and day are shown in play" {
-  var player = Player.on(after_days(4294967295, [day_with([])]))
-  player.press("l")
-  player.expect_lines(["Climb 4294967295, Day 2 of 5", "Served 0 of 4   Dropped 0"])
-}
-
-test "the best verdict on a climb takes every course and no drops" {
-  (served, dropped, words) = each(
-    (20, 0, "best"),
-    (20, 1, "less to carry"),
-    (19, 0, "a few meals"),
-    (9, 0, "hungry"),
-    (0, 9, "ravens"),
-  )
-  expect climb_verdict(Total { served, dropped }).contains(words)
 }
