@@ -32,14 +32,14 @@ pub type Breakfast {
   // A course that's off the menu stays so.
   claim every method {
     every i, before in old @orders {
-      @orders[i].is_spoiled(@world.items) or not before.is_spoiled(old @world.items)
+      @orders[i].is_off_menu(@world.items) or not before.is_off_menu(old @world.items)
     }
   }
 
   // Only a fall takes a course off the menu.
   claim every method {
     every i, before in old @orders {
-      if @orders[i].is_spoiled(@world.items) and not before.is_spoiled(old @world.items) {
+      if @orders[i].is_off_menu(@world.items) and not before.is_off_menu(old @world.items) {
         has_fall(old @world.items, @world.items)
       }
     }
@@ -164,8 +164,8 @@ pub fn Breakfast.tick(edit self) {
   @ticks += 1
   @world.tick()
   prove every order in @orders {
-    if order.is_spoiled(moved.items) != order.is_spoiled(old @world.items) {
-      order.is_spoiled(moved.items) and has_fall(old @world.items, moved.items)
+    if order.is_off_menu(moved.items) != order.is_off_menu(old @world.items) {
+      order.is_off_menu(moved.items) and has_fall(old @world.items, moved.items)
     }
   } by {
     menu.more_items_never_hurt(order, moved.items, old @world.items)
@@ -186,7 +186,7 @@ pub fn Breakfast.tick(edit self) {
 
     // Nor can it take a course off the menu.
     invariant every i, order in @orders {
-      order.is_spoiled(@world.items) == (old @orders)[i].is_spoiled(moved.items)
+      order.is_off_menu(@world.items) == (old @orders)[i].is_off_menu(moved.items)
     }
 
     invariant every i in index..@orders.size {
@@ -198,7 +198,7 @@ pub fn Breakfast.tick(edit self) {
     @orders[index].advance(edit @world)
     prove every i, order in @orders {
       if i != index {
-        order.is_spoiled(@world.items) == order.is_spoiled(before.items)
+        order.is_off_menu(@world.items) == order.is_off_menu(before.items)
       }
     } by {
       menu.other_items_do_not_matter(order, before, @world)

@@ -11,7 +11,7 @@ fn counts(things: Stock) -> List<Int> { Kind.all.map(kind => Int(things.count(ki
 
 fn Climb.courses_off(self) -> List<Course> {
   game = @breakfast()
-  game.orders.filter(order => order.status(game.world) is :spoiled).map(order => order.course)
+  game.orders.filter(order => order.status(game.world) is :off_menu).map(order => order.course)
 }
 
 test "day 1 is a single morning, and the rest is in the bag" (number: u32) {

@@ -122,7 +122,7 @@ fn has_enough(world: Camp, steps: [Step], kind: Kind) -> Bool {
   world.items.count(thing => is_aboard(thing, kind)) >= needed
 }
 
-pub type Status = open | served | spoiled
+pub type Status = open | served | off_menu
 
 // A course, and how far along it is. It lacks water if it needs some and the kettle is dry.
 pub type Order {
@@ -158,7 +158,7 @@ pub fn Order.status(self, world: Camp) -> Status {
 
   if @is_served() { return :served }
 
-  if @shortages(world).is_empty() { :open } else { :spoiled }
+  if @shortages(world).is_empty() { :open } else { :off_menu }
 }
 
 // What there's too little of to finish the course.
@@ -222,8 +222,8 @@ pub fn Order.advance(edit self, edit world: Camp) {
     }
   }
 
-  // Doing a step never spoils the rest of the course.
-  claim @is_spoiled(world.items) == (old self).is_spoiled(old world.items)
+  // Doing a step never takes the rest of the course off the menu.
+  claim @is_off_menu(world.items) == (old self).is_off_menu(old world.items)
 
   if @status(world) is not :open { return }
   step = @next_step() else panic("an open course has a step left")

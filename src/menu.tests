@@ -74,11 +74,11 @@ test "an egg fries once the pan is hot" {
   expect order_after(:fry_up, edit world, 31).is_served() and eaten(world) == [false, true]
 }
 
-test "a course is spoiled when any step that's left lacks an item" {
-  expect Order.new(:fruit).status(camp_with([(:orange, 50, 0)])) == :spoiled
-  expect Order.new(:tea).status(camp_with([(:water, 50, 0)])) == :spoiled
-  expect Order.new(:toast).status(camp_with([(each(Kind.jam, Kind.bread), 50, 0)])) == :spoiled
-  expect Order.new(:fry_up).status(camp_with([(each(Kind.pan, Kind.egg), 50, 0)])) == :spoiled
+test "a course is off the menu when any step that's left lacks an item" {
+  expect Order.new(:fruit).status(camp_with([(:orange, 50, 0)])) == :off_menu
+  expect Order.new(:tea).status(camp_with([(:water, 50, 0)])) == :off_menu
+  expect Order.new(:toast).status(camp_with([(each(Kind.jam, Kind.bread), 50, 0)])) == :off_menu
+  expect Order.new(:fry_up).status(camp_with([(each(Kind.pan, Kind.egg), 50, 0)])) == :off_menu
 }
 
 test "a course stays open while there's just enough for it" {
@@ -90,7 +90,7 @@ test "a dry kettle takes Tea off the menu, and no other course" {
   var world = Camp.new(1), pouring = camp_with([(:mug, 28, -42)])
   for course in Course.all {
     status = Order.new(course, is_kettle_full: false).status(world)
-    expect status == if course is :tea { Status.spoiled } else { Status.open }
+    expect status == if course is :tea { Status.off_menu } else { Status.open }
   }
 
   var order = Order.new(:tea, is_kettle_full: false)

@@ -34,7 +34,7 @@ pub spec fn Course.can_be_made_from(self, spread: Stock) -> Bool {
   }
 }
 
-pub spec fn Order.is_spoiled(self, items: [Item]) -> Bool {
+pub spec fn Order.is_off_menu(self, items: [Item]) -> Bool {
   @steps_left() > 0 and not @can_be_served(items)
 }
 

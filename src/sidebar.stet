@@ -60,14 +60,14 @@ fn briefing(state: App, trip: Climb, has_colors: Bool) {
   }
 
   // This is for a player who started with --climb. It only fits while nothing is off.
-  spoiled = state.play.game.orders.filter(order => order.status(world) is :spoiled)
-  if trip.day() == 1 and spoiled.is_empty() {
+  off_menu = state.play.game.orders.filter(order => order.status(world) is :off_menu)
+  if trip.day() == 1 and off_menu.is_empty() {
     ui.text("What falls off the cot is gone for good.")
     ui.text(aim(has_colors))
     ui.text("Anything fast jumps the hem, so {egg_tip}")
   }
 
-  for order in spoiled {
+  for order in off_menu {
     reasons = order.shortages(world).map(kind => shortage(kind, count_left(world, kind)))
     colon = if order.course is :toast { "" } else { ":" }  // The longest title leaves no room.
     heading = "✗ {order.course.title} is off{colon}"
@@ -104,7 +104,7 @@ fn course_list(state: App) {
     title = order.course.title
     match order.status(world) {
       :served => course_entry("✓ {title}", "served", Style { color: :green })
-      :spoiled => course_entry("✗ {title}", "off the menu", Style { color: :red })
+      :off_menu => course_entry("✗ {title}", "off the menu", Style { color: :red })
       :open if order.course == state.play.selected =>
         course_entry("▶ {title}", progress(order, world), bold)
       :open => course_entry("  {title}", progress(order, world), dim)

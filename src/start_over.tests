@@ -140,7 +140,8 @@ test "after starting over, the waiting screen goes by what's still aboard, and i
         }
       }
 
-      if game.orders.all(order => order.status(game.world) is not :spoiled) and earlier.is_empty() {
+      if game.orders.all(order => order.status(game.world) is not :off_menu)
+          and earlier.is_empty() {
         lines.push("for the pan.")
       }
 
