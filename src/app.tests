@@ -53,7 +53,7 @@ fn Ledger.expect_dawn_of(self, app: App) {
   }
 
   expect world.conditions.water_grams == 8000 - 1500 * @teas
-  expect app.play.game.orders.map(order => order.status(world) is :open) == [
+  expect app.play.game.orders.map(order => order.status(world) is :open(_)) == [
     @aboard.count(kind => kind is :orange) >= 2,
     @aboard.has(:mug) and @aboard.has(:water),
     @aboard.has(:jam) and @aboard.has(:bread),
@@ -80,7 +80,9 @@ fn App.pause_and_start_over(edit self, dawn: Camp) {
   }
 
   for i, order in before.orders {
-    expect @play.game.orders[i].status(world) == order.status(before.world)
+    // An open course may have gone back a step.
+    (was, now) = (order.status(before.world), @play.game.orders[i].status(world))
+    expect now == was or (now is :open(_) and was is :open(_))
   }
 }
 

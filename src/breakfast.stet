@@ -95,7 +95,7 @@ pub spec fn Breakfast.has_more_to_serve(self) -> Bool {
 pub fn Breakfast.is_over(self) -> Bool {
   claim result == not @has_more_to_serve()
 
-  @orders.all(order => order.status(@world) is not :open)
+  @orders.all(order => order.status(@world) is not :open(_))
 }
 
 pub fn Breakfast.shuffle(edit self, direction: Direction) {

@@ -29,7 +29,7 @@ fn after_leaning(morning: u32, direction: Direction, seconds: Int) -> Breakfast 
 
 test "a new game has an empty score" (morning: u32) {
   game = Breakfast.new(morning)
-  expect game.orders.all(order => order.status(game.world) is :open) and not game.is_over()
+  expect game.orders.all(order => order.status(game.world) is :open(_)) and not game.is_over()
   expect game.score().served_line() == "Served 0 of 4: nothing"
   expect game.score().dropped_line() == "Dropped 0: nothing"
 }
@@ -127,7 +127,7 @@ test "starting over keeps an eaten orange's step, however many are left" {
   expect game.order(:fruit).steps_done == 1
 
   game.start_over(first)
-  expect game.outcome().eaten == [:orange] and game.order(:fruit).status(game.world) is :open
+  expect game.outcome().eaten == [:orange] and game.order(:fruit).status(game.world) is :open(_)
   expect game.order(:fruit).steps_done == 1
 }
 
@@ -163,7 +163,7 @@ test "in any play, the score agrees with the items, and a closed course stays so
     }
 
     for index, status in statuses {
-      expect status is :open or game.orders[index].status(game.world) == status
+      expect status is :open(_) or game.orders[index].status(game.world) == status
     }
   }
 

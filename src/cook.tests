@@ -43,8 +43,11 @@ pub fn take_turn(edit game: any Playable) { press(edit game, choose_direction(ga
 
 pub fn choose_direction(game: Breakfast) -> Direction? {
   world = game.world
-  step = try (try game.orders.first_where(order => order.status(world) is :open)).next_step()
-  steer(world, step)
+  for order in game.orders {
+    if order.status(world) is :open(step) { return steer(world, step) }
+  }
+
+  none
 }
 
 pub fn steer(world: Camp, step: Step) -> Direction? {

@@ -122,7 +122,8 @@ fn has_enough(world: Camp, steps: [Step], kind: Kind) -> Bool {
   world.items.count(thing => is_aboard(thing, kind)) >= needed
 }
 
-pub type Status = open | served | off_menu
+// An open course can still be served, and this is its next step.
+pub type Status = open(Step) | served | off_menu
 
 // A course, and how far along it is. It lacks water if it needs some and the kettle is dry.
 pub type Order {
@@ -140,10 +141,10 @@ pub fn Order.new(course: Course, is_kettle_full: Bool = true) -> Order {
 pub fn Order.start_over(edit self, world: Camp) {
   claim is_fair_restart(old self, self, world.items)
 
-  if @course is not :fruit and @status(world) is :open { (@steps_done, @ticks_at_goal) = (0, 0) }
+  if @course is not :fruit and @status(world) is :open(_) { (@steps_done, @ticks_at_goal) = (0, 0) }
 }
 
-// Returns none once the course is served.
+// Returns none once the course is served. To learn whether the step can be done, ask `status`.
 pub fn Order.next_step(self) -> Step? { @course.steps().get(@steps_done) }
 
 pub fn Order.is_served(self) -> Bool {
@@ -154,11 +155,10 @@ pub fn Order.is_served(self) -> Bool {
 
 pub fn Order.status(self, world: Camp) -> Status {
   claim (result is :served) == (@steps_left() <= 0)
-  claim (result is :open) == @can_be_served(world.items)
+  claim (result is :open(_)) == @can_be_served(world.items)
 
-  if @is_served() { return :served }
-
-  if @shortages(world).is_empty() { :open } else { :off_menu }
+  step = @next_step() else return :served
+  if @shortages(world).is_empty() { :open(step) } else { :off_menu }
 }
 
 // What there's too little of to finish the course.
@@ -225,8 +225,7 @@ pub fn Order.advance(edit self, edit world: Camp) {
   // Doing a step never takes the rest of the course off the menu.
   claim @is_off_menu(world.items) == (old self).is_off_menu(old world.items)
 
-  if @status(world) is not :open { return }
-  step = @next_step() else panic("an open course has a step left")
+  :open(step) = @status(world) else return
   index = world.items.find_where(thing => step.is_met_by(thing, world)) else return
   @ticks_at_goal += 1
   if @ticks_at_goal < step.ticks { return }

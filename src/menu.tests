@@ -16,7 +16,7 @@ test "jam within reach of the bread is served, and both are eaten" {
 
 test "jam that's just out of reach isn't served" {
   var world = camp_with([(:jam, 50, 0), (:bread, 73, 0)])
-  expect order_after(:toast, edit world, 100).status(world) == :open
+  expect order_after(:toast, edit world, 100).status(world) is :open(_)
 }
 
 test "Sam takes two of the oranges that arrive, and none that are elsewhere" {
@@ -82,15 +82,15 @@ test "a course is off the menu when any step that's left lacks an item" {
 }
 
 test "a course stays open while there's just enough for it" {
-  expect Order { course: :fruit, steps_done: 1 }.status(camp_with([(:orange, 50, 0)])) == :open
-  expect Order.new(:tea).status(camp_with([(:mug, 50, 0)])) == :open
+  expect Order { course: :fruit, steps_done: 1 }.status(camp_with([(:orange, 50, 0)])) is :open(_)
+  expect Order.new(:tea).status(camp_with([(:mug, 50, 0)])) is :open(_)
 }
 
 test "a dry kettle takes Tea off the menu, and no other course" {
   var world = Camp.new(1), pouring = camp_with([(:mug, 28, -42)])
   for course in Course.all {
     status = Order.new(course, is_kettle_full: false).status(world)
-    expect status == if course is :tea { Status.off_menu } else { Status.open }
+    expect status == if course is :tea { Status.off_menu } else { Status.open(course.steps()[0]) }
   }
 
   var order = Order.new(:tea, is_kettle_full: false)

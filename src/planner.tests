@@ -79,8 +79,8 @@ fn can_still_reach(game: Breakfast, wish: Score) -> Bool {
 // Steps and wished-for drops count most, and then how near the next step is.
 fn merit(game: Breakfast) -> Int {
   world = game.world
-  efforts = game.orders.filter(order => order.status(world) is :open).map(order => {
-    effort(world, order.next_step() else panic("an open course has a step left"))
+  efforts = game.orders.filter_map(order => {
+    if order.status(world) is :open(step) { effort(world, step) } else { none }
   })
 
   game.orders.sum(order => 1000 * order.steps_done + 10 * order.ticks_at_goal)

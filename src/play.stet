@@ -57,7 +57,7 @@ pub fn Play.toggle_pause(edit self) {
 pub fn Play.select_next(edit self) {
   for distance in 1..=Course.all.size {
     course = Course.all[(Int(@selected) + distance) % Course.all.size]
-    if @game.order(course).status(@game.world) is :open {
+    if @game.order(course).status(@game.world) is :open(_) {
       @selected = course
       return
     }
@@ -65,8 +65,7 @@ pub fn Play.select_next(edit self) {
 }
 
 pub fn Play.selected_step(self) -> Step? {
-  order = @game.order(@selected)
-  if order.status(@game.world) is :open { order.next_step() } else { none }
+  if @game.order(@selected).status(@game.world) is :open(step) { step } else { none }
 }
 
 pub fn Play.selected_goal(self) -> Shape? { (try @selected_step()).goal.area(@game.world) }

@@ -46,7 +46,8 @@ test "play goes on with three courses off the menu, until the fourth is too" {
         app.shuffle(direction)
         app.tick()
         statuses = app.play.game.orders.map(order => order.status(app.play.game.world))
-        if statuses.has(:open) and statuses.count(status => status is :off_menu) == 3 {
+        if statuses.any(status => status is :open(_))
+            and statuses.count(status => status is :off_menu) == 3 {
           expect app.play.phase is :playing
           ticks_with_one_left += 1
         }

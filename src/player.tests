@@ -109,7 +109,7 @@ pub fn Player.steer_and_record(
   var screens = List<Text>()
   while not is_done(@game().order(course)) {
     expect @game().ticks < 60 * ticks_per_second
-    step = @game().order(course).next_step() else panic("it's been served")
+    :open(step) = @game().order(course).status(@game().world) else panic("it can't be served")
     cook.steer_if_due(edit @state, step)
     @wait(1)
     screens.push(@screen())

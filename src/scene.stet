@@ -145,10 +145,7 @@ fn is_pouring(state: Play) -> Bool {
 
   world = state.game.world
   state.game.orders.any(order => {
-    order.status(world) is :open
-      and order.next_step() is some(step)
-      and step.goal is :kettle
-      and step.is_met_in(world)
+    order.status(world) is :open(step) and step.goal is :kettle and step.is_met_in(world)
   })
 }
 

@@ -7,7 +7,7 @@ import ./camp { Camp }
 import ./climb { Climb }
 import ./cot { percent }
 import ./item { Kind }
-import ./menu { Order }
+import ./menu { Order, Step }
 import ./picture { terminal_color }
 import ./sprites
 import ./stock { Stock }
@@ -105,9 +105,10 @@ fn course_list(state: App) {
     match order.status(world) {
       :served => course_entry("✓ {title}", "served", Style { color: :green })
       :off_menu => course_entry("✗ {title}", "off the menu", Style { color: :red })
-      :open if order.course == state.play.selected =>
-        course_entry("▶ {title}", progress(order, world), bold)
-      :open => course_entry("  {title}", progress(order, world), dim)
+      :open(step) => {
+        (mark, style) = if order.course == state.play.selected { ("▶", bold) } else { (" ", dim) }
+        course_entry("{mark} {title}", progress(order, step, world), style)
+      }
     }
   }
 }
@@ -117,8 +118,7 @@ fn course_entry(heading: Str, detail: Str, style: Style) {
   ui.label("  {detail}", style: Style { ..style, bold: false })
 }
 
-fn progress(order: Order, world: Camp) -> Text {
-  step = order.next_step() else panic("an open course has a step left")
+fn progress(order: Order, step: Step, world: Camp) -> Text {
   if order.ticks_at_goal == 0 or not step.is_met_in(world) { return step.hint }
   "keep {step.kind.name} there: {100 * order.ticks_at_goal / step.ticks}%"
 }

@@ -64,8 +64,8 @@ test "the menu says to keep an item where it is just when that helps, and else w
     if game.is_over() { return }
 
     text = player.screen()
-    for order in game.orders.filter(order => order.status(game.world) is :open) {
-      step = order.next_step() else panic("an open course has a step left")
+    for order in game.orders {
+      :open(step) = order.status(game.world) else continue
       var later = copy order, world = copy game.world
       later.advance(edit world)
       is_working = order.ticks_at_goal > 0 and later != order
