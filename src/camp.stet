@@ -134,6 +134,10 @@ pub fn Camp.start_over(edit self, first: Camp) {
   self = Camp.with_items(items, first.partner, @conditions)
 }
 
+pub fn Camp.count_aboard(self, kind: Kind) -> Size {
+  @items.count(thing => thing.kind == kind and thing.state is :aboard(_))
+}
+
 pub fn Camp.player_shape(self) -> Shape { Shape { center: @player, radius: player_radius } }
 
 // Where the player would have to be for the cot to hang level.

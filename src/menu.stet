@@ -93,10 +93,8 @@ pub fn Goal.area(self, world: Camp) -> Shape? {
 
 fn within_reach(outline: Shape) -> Shape { Shape { ..outline, radius: outline.radius + reach } }
 
-fn is_aboard(thing: Item, kind: Kind) -> Bool { thing.kind == kind and thing.state is :aboard(_) }
-
 fn find_aboard(world: Camp, kind: Kind) -> Size? {
-  world.items.find_where(thing => is_aboard(thing, kind))
+  world.items.find_where(thing => thing.kind == kind and thing.state is :aboard(_))
 }
 
 // Whether this item is of the kind that the step needs, and is at its goal.
@@ -119,7 +117,7 @@ fn Step.uses_kind(self, kind: Kind) -> Bool { @kind == kind or @goal == :beside(
 fn has_enough(world: Camp, steps: [Step], kind: Kind) -> Bool {
   use_count = steps.count(step => step.uses_kind(kind))
   needed = if kind.is_food { use_count } else { min(use_count, 1) }
-  world.items.count(thing => is_aboard(thing, kind)) >= needed
+  world.count_aboard(kind) >= needed
 }
 
 // An open course can still be served, and this is its next step.

@@ -50,10 +50,11 @@ pub fn show(state: App, has_colors: Bool) {
   })
 }
 
+// It goes by what's aboard, which after starting over can be less than was laid out at dawn.
 fn briefing(state: App, trip: Climb, has_colors: Bool) {
   world = state.play.game.world
   ui.column(() => bag_list(trip.bag))
-  has_water = count_left(world, :water) > 0
+  has_water = world.count_aboard(:water) > 0
   ui.label(if has_water { "Water: {world.conditions.water_kilos()} kg" } else { "Water: none" })
   if world.conditions.is_frosty {
     ui.text("Frost: every grip is halved today.", style: Style { color: :cyan, bold: true })
@@ -68,16 +69,11 @@ fn briefing(state: App, trip: Climb, has_colors: Bool) {
   }
 
   for order in off_menu {
-    reasons = order.shortages(world).map(kind => shortage(kind, count_left(world, kind)))
+    reasons = order.shortages(world).map(kind => shortage(kind, world.count_aboard(kind)))
     colon = if order.course is :toast { "" } else { ":" }  // The longest title leaves no room.
     heading = "✗ {order.course.title} is off{colon}"
     ui.column(() => course_entry(heading, reasons.join(", "), Style { color: :red }))
   }
-}
-
-// After starting over, this can be less than was laid out at dawn.
-fn count_left(world: Camp, kind: Kind) -> Size {
-  world.items.count(thing => thing.kind == kind and thing.state is :aboard(_))
 }
 
 fn bag_list(bag: Stock) {
