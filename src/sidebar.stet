@@ -14,6 +14,7 @@ import ./stock { Stock }
 import ./vector { Vector }
 
 const width = 24
+const margin = 1
 const slope_per_gauge_cell = 2 * percent
 
 const bold = Style { bold: true }
@@ -38,7 +39,7 @@ pub fn instructions(has_colors: Bool) -> List<Text> {
 }
 
 pub fn show(state: App, has_colors: Bool) {
-  ui.column(width: :fixed(width), gap: 1, padding: (1, 0), () => {
+  ui.column(width: :fixed(width), gap: 1, padding: (margin, 0), () => {
     if state.play.phase is not :waiting {
       ui.column(() => course_list(state))
       ui.column(() => gauges(state.play.game.world))
@@ -70,10 +71,13 @@ fn briefing(state: App, trip: Climb, has_colors: Bool) {
 
   for order in off_menu {
     reasons = order.shortages(world).map(kind => shortage(kind, world.count_aboard(kind)))
-    colon = if order.course is :toast { "" } else { ":" }  // The longest title leaves no room.
-    heading = "✗ {order.course.title} is off{colon}"
+    heading = with_colon_if_it_fits("✗ {order.course.title} is off")
     ui.column(() => course_entry(heading, reasons.join(", "), Style { color: :red }))
   }
+}
+
+fn with_colon_if_it_fits(line: Str) -> Text {
+  if line.char_count() < width - 2 * margin { "{line}:" } else { line }
 }
 
 fn bag_list(bag: Stock) {
@@ -169,3 +173,5 @@ expect downhill_arrow(Vector { x: 9 * percent, y: -2 * percent }) == "→"
 expect downhill_arrow(Vector { x: -5 * percent, y: 4 * percent }) == "↙"
 expect downhill_arrow(Vector { x: 0, y: -percent }) == "↑"
 expect shortage(:orange, 0) == "no oranges" and shortage(:pan, 0) == "no pan"
+expect with_colon_if_it_fits("✗".repeat(21)).ends_with(":")
+expect with_colon_if_it_fits("✗".repeat(22)) == "✗".repeat(22)
