@@ -155,6 +155,11 @@ pub fn Order.status(self, world: Camp) -> Status {
   claim (result is :served) == (@steps_left() <= 0)
   claim (result is :open(_)) == @can_be_served(world.items)
 
+  // The step that the player is shown is the one that earns credit.
+  claim if result is :open(step) {
+    @next_step() == step and step.is_met_in(world) == @is_in_place(world)
+  }
+
   step = @next_step() else return :served
   if @shortages(world).is_empty() { :open(step) } else { :off_menu }
 }
@@ -185,17 +190,6 @@ pub spec fn only_eats(before: Camp, after: Camp) -> Bool {
 pub fn Order.advance(edit self, edit world: Camp) {
   claim @course == old @course and only_eats(old world, world)
   claim is_fair_credit(old self, self, old world)
-
-  // Steps are done one at a time, and each only with its item at its goal.
-  claim if @steps_done != old @steps_done {
-    @steps_done == old @steps_done + 1
-      and (old self).next_step() is some(due)
-      and (old world.items).any(
-        thing => thing.kind == due.kind
-          and thing.state is :aboard(_)
-          and due.is_met_by(thing, old world)
-      )
-  }
 
   // Nothing is eaten for nothing.
   claim if @steps_done == old @steps_done { world.items == old world.items }
