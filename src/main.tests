@@ -16,12 +16,13 @@ with Env = FakeEnv.new(),
   Stdout, Console = FakeStdout.new(),
   Terminal = FakeTerminal.new()
 
-test "q quits with the score, and the terminal is put back" {
-  // If the q were lost, the program would rightly keep running.
+test "q and Ctrl-C quit with the score, before waking or after, and the terminal is put back" {
+  // If the key were lost, the program would rightly keep running.
   run_as_written()
-  Stdin.after(1s, "l")
-  Stdin.after(2s, "q")
-  expect main() == 0 and Terminal.mode is :normal
+  (key, exit_code) = each(("q", 0), ("\x03", 130))
+  if each(false, true) { Stdin.after(1s, "l") }
+  Stdin.after(2s, key)
+  expect main() == exit_code and Terminal.mode is :normal
   expect Stdout.out.ends_with("Served 0 of 4: nothing\nDropped 0: nothing\n")
 }
 
@@ -182,12 +183,6 @@ test "a climb needs no number" {
 test "a climb's number has to be a morning's" {
   Env.arguments = ["--climb", each("x", "-1", "4294967296")]
   expect main() == 2
-}
-
-test "Ctrl-C isn't a success" {
-  run_as_written()
-  Stdin.after(1s, "\x03")
-  expect main() == 130
 }
 
 test "the terminal is put back after SIGTERM" {
