@@ -4,7 +4,6 @@ import ./app { App }
 import ./climb { Climb }
 import ./cook { Playable }
 import ./cot { ticks_per_second }
-import ./item { Kind }
 import ./menu { Course }
 import ./picture
 import ./player { Player }
@@ -24,19 +23,36 @@ fn steer_mug_for_a_tick(edit state: App) {
   state.tick()
 }
 
-test "on any day, the picture has a stream just while the mug is filling" (number: u32) {
-  lost: List<Kind> = each([], [:water])
-  var state = App.at_dawn(after_days(number, [day_with([], lost)]))
+// Steers the mug for 15 seconds, and returns whether it was ever seen filling.
+fn expect_stream_just_while_filling(take trip: Climb) -> Bool {
+  var state = App.at_dawn(trip), was_seen = false
   state.toggle_pause()
   for _ in 0..30 {
     // The mug is filling if it isn't full, and the rules would give the Tea credit for it now.
     tea = state.play.game.order(:tea)
     var later = copy tea, world = copy state.play.game.world
     later.advance(edit world)
-    expect has_stream(picture_of(state)) == (tea.steps_done == 0 and later != tea)
+    is_filling = tea.steps_done == 0 and later != tea
+    expect has_stream(picture_of(state)) == is_filling
+    if is_filling { was_seen = true }
 
     for _ in 0..ticks_per_second / 2 { steer_mug_for_a_tick(edit state) }
   }
+
+  was_seen
+}
+
+test "on any day, the picture has a stream just while the mug is filling" (number: u32) {
+  set_time_limit(120s)
+  var earlier = List.filled(each(0..climb.days), day_with([]))
+  if not earlier.is_empty() and each(false, true) { earlier[0] = day_with([], [:water]) }
+  _ = expect_stream_just_while_filling(after_days(number, earlier))
+}
+
+// The test above would pass if the mug never got there. In climb 15, the cook gets it there daily.
+test "the stream is seen on each day of a climb" {
+  earlier = List.filled(each(0..climb.days), day_with([]))
+  expect expect_stream_just_while_filling(after_days(15, earlier))
 }
 
 test "after the water has fallen, the kettle still fills that day's mug, and then stops" {
