@@ -167,6 +167,10 @@ pub fn App.card(self) -> Card? {
   }
 }
 
+spec fn App.is_on_day_card(self) -> Bool {
+  @play.phase is :finished and @outing is :climb(trip) and not trip.is_last_day()
+}
+
 pub spec fn App.is_on_fifth_card(self) -> Bool {
   @play.phase is :finished and @outing is :climb(trip) and trip.is_last_day()
 }
@@ -185,6 +189,9 @@ pub spec fn App.finished_climbs(self) -> [PastClimb] {
 pub fn App.go_on(edit self) {
   claim if old @play.phase is not :finished { identical(self, old self) }
   claim @finished_climbs() == (old self).finished_climbs()
+  claim if (old self).is_on_day_card() {
+    old @outing is :climb(before) and @outing == :climb(before.next_day((old @play.game).outcome()))
+  }
 
   card = @card() else return
   match card {
@@ -198,6 +205,7 @@ pub fn App.go_on(edit self) {
 pub fn App.play_again(edit self) {
   claim if old @play.phase is not :finished { identical(self, old self) }
   claim @finished_climbs() == (old self).finished_climbs()
+  claim if (old self).is_on_day_card() { identical(self, old self) }
 
   card = @card() else return
   match card {
