@@ -26,6 +26,20 @@ test "q and Ctrl-C quit with the score, before waking or after, and the terminal
   expect Stdout.out.ends_with("Served 0 of 4: nothing\nDropped 0: nothing\n")
 }
 
+test "the example in README.md prints its score" {
+  run_as_written()
+  Env.arguments = ["495"]
+  Stdin.after(1s, "\x1b[C")
+  Stdin.after(21025ms, "q")
+  expect main() == 0
+  expect Stdout.out.ends_with("""
+    Morning 495
+    Served 2 of 4: Oranges, Bread and jam
+    Dropped 1: orange
+
+    """)
+}
+
 table letter(direction: Direction) -> Str {
   :left    => "h"
   :right   => "l"
