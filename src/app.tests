@@ -28,7 +28,7 @@ test "the same moves give the same breakfast on day 1 of a climb as in that morn
   }
 }
 
-// The bag as NOTES.md tells it, with one entry for each thing.
+// The bag as README.md tells it, with one entry for each thing.
 type Ledger { bag: List<Kind>, aboard: List<Kind> = [], teas: Int = 0, scores: List<Score> = [] }
 
 fn Ledger.new() -> Ledger {
